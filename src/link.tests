@@ -1,0 +1,47 @@
+import random
+
+// Makes 600 tries, of which one in every `period` is answered.
+fn Estimate.train(edit self, period: Int) {
+  for attempt in 1..=600 { @record(attempt % period == 0) }
+}
+
+test "a link has no cost until a try is answered" {
+  var estimate = Estimate.new()
+  estimate.record(false)
+  expect estimate.cost() is none
+  estimate.record(true)
+  expect estimate.cost() == 2.95
+}
+
+test "the estimate follows a link that gets worse and then better" {
+  var estimate = Estimate.new()
+  estimate.train(1)
+  expect estimate.cost() == 1
+  estimate.train(4)
+  expect estimate.cost() is some(cost) and 3.9 <= cost <= 4.1
+  estimate.train(1)
+  expect estimate.cost() == 1
+}
+
+test "a link is down after 20 misses in a row, and up again after one answer" {
+  var estimate = Estimate.new()
+  estimate.train(1)
+  for _ in 0..19 { estimate.record(false) }
+  expect estimate.cost() is not none
+  estimate.record(false)
+  expect estimate.cost() is none
+  estimate.record(true)
+  expect estimate.cost() is not none
+}
+
+test "on a random link, the estimate averages within 5% of the true cost" {
+  percent = each(30, 50, 70, 90)
+  var rng = random.new(percent), estimate = Estimate.new(), costs = List<Cost>()
+  for _ in 0..20_000 {
+    estimate.record(rng.below(100) < percent)
+    if estimate.cost() is some(cost) { costs.push(cost) }
+  }
+
+  mean = F64(costs.sum()) / F64(costs.size)
+  expect (mean * F64(percent) / 100.0 - 1.0).abs() < 0.05
+}
