@@ -1,0 +1,17 @@
+// The settings that all sensors in a forest share, and the units that they're in.
+import ./link { Cost }
+
+// This is far above any real forest's numbers. It only keeps the arithmetic from overflowing.
+pub const max_number = 1_000_000_000
+
+pub type Count = Int where 1 <= it <= max_number
+pub type Percent = Int where 0 <= it <= 100
+pub type ExtraCost = Cost where 0 <= it <= 1_000_000_000
+
+// A time, in minutes since the run began.
+pub type Minute = Size
+
+pub data Policy {
+  margin: ExtraCost = 1.5,  // A new parent has to be cheaper by more than this.
+  max_hops: Size,           // A longer route than this must contain a loop.
+}

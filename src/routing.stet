@@ -1,0 +1,157 @@
+// How a sensor chooses its parent, from what its neighbors advertise and what its links cost.
+import ./link { Cost, Estimate }
+import ./policy { Minute, Policy }
+
+pub type NodeId = distinct Int
+
+// A way to the station, as its owner advertises it. Only the station's own route has no parent.
+pub data Route { cost: Cost, hops: Size, parent: NodeId? }
+
+// A parent, and the cost of reaching the station through it.
+pub data Choice { parent: NodeId, cost: Cost }
+
+pub type Reason =
+  | found_route         // The sensor had no parent.
+  | cheaper(was: Cost)  // The old parent still worked, at this cost.
+  | link_down
+  | parent_has_no_route
+  | loop_found
+
+pub data Switch { at: Minute, from: NodeId?, to: Choice?, reason: Reason }
+
+data Neighbor { link: Estimate, route: Route? }
+
+pub type Router {
+  pub readonly id: NodeId,
+  pub readonly policy: Policy,
+  pub readonly parent: NodeId? = none,
+  pub readonly switches: List<Switch> = [],
+  neighbors: Map<NodeId, Neighbor> = Map(),
+}
+  // A working parent is left only for an improvement greater than the margin.
+  claim every pub method {
+    if old @parent is some(left) and @parent != left and @price(left) is some(was) {
+      @parent is some(chosen)
+        and @price(chosen) is some(price)
+        and was - price > @policy.margin.units
+    }
+  }
+
+  // A sensor is never left on a dead or needlessly dear route.
+  claim every pub method { @is_settled() }
+
+  // Every change of parent is logged, and nothing else is.
+  claim every pub method {
+    if @parent == old @parent {
+      @switches == old @switches
+    } else {
+      @switches.last() is some(switch)
+        and @switches == old @switches + [switch]
+        and switch.from == old @parent
+        and switch.to?.parent == @parent
+    }
+  }
+
+pub fn Router.new(id: NodeId, policy: Policy) -> Router { Router { id, policy } }
+
+// The cost of reaching the station through a neighbor, in hundredths, or none if that neighbor
+// wouldn't work as a parent.
+spec fn Router.price(self, id: NodeId) -> Int? {
+  neighbor = try @neighbors.get(id)
+  route = try neighbor.route
+  if route.parent != @id and route.hops < @policy.max_hops {
+    (try neighbor.link.cost()).units + route.cost.units
+  } else {
+    none
+  }
+}
+
+// The parent works, and no neighbor beats it by more than the margin. There's no parent only if no
+// neighbor works.
+spec fn Router.is_settled(self) -> Bool {
+  (if @parent is some(parent) { @price(parent) is not none }) and every other, _ in @neighbors {
+    if @price(other) is some(offered) {
+      @parent is some(parent)
+        and @price(parent) is some(price)
+        and price - offered <= @policy.margin.units
+    }
+  }
+}
+
+// Takes in a neighbor's latest advertisement.
+pub fn Router.hear(edit self, from: NodeId, route: Route?, now: Minute) {
+  @neighbors.get_or_insert(from, Neighbor { link: Estimate.new(), route: none }).route = route
+  @choose_parent(now)
+}
+
+// Takes in the outcome of one try on the link to a neighbor that has been heard before.
+pub fn Router.record_try(edit self, to: NodeId, is_answered: Bool, now: Minute) {
+  edit neighbor = @neighbors.get(to) else panic("a sensor only sends to a node that it has heard")
+  neighbor.link.record(is_answered)
+  @choose_parent(now)
+}
+
+// Counts a beacon as one try on every link, answered by the neighbors that echoed it.
+pub fn Router.record_beacon(edit self, echoed_by: [NodeId], now: Minute) {
+  for id, edit neighbor in @neighbors { neighbor.link.record(echoed_by.has(id)) }
+  @choose_parent(now)
+}
+
+pub fn Router.route(self) -> Route? {
+  claim if result is some(route) {
+    route.parent == @parent and @parent is some(parent) and @price(parent) == route.cost.units
+  }
+
+  parent = try @parent
+  onward = try @neighbors.get(parent)?.route
+  Route { cost: try @cost_via(parent), hops: onward.hops + 1, parent }
+}
+
+// Returns the cost of the link to a neighbor alone, or none if it's down.
+pub fn Router.link_cost(self, id: NodeId) -> Cost? { (try @neighbors.get(id)).link.cost() }
+
+fn Router.cost_via(self, id: NodeId) -> Cost? { @offer(try @neighbors.get(id)) }
+
+fn Router.offer(self, neighbor: Neighbor) -> Cost? {
+  route = try neighbor.route
+
+  // Sensors that are cut off keep raising each other's hops, until this ends their loop.
+  if route.parent == @id or route.hops >= @policy.max_hops { return none }
+  (try neighbor.link.cost()) + route.cost
+}
+
+// A tie goes to the neighbor that was heard first.
+fn Router.cheapest(self) -> Choice? {
+  claim if result is some(best) { @price(best.parent) == best.cost.units }
+  claim every id, _ in @neighbors {
+    if @price(id) is some(price) { result is some(best) and best.cost.units <= price }
+  }
+
+  var best: Choice? = none
+  for id, neighbor in @neighbors {
+    cost = @offer(neighbor) else continue
+    if best is some(leader) and leader.cost <= cost { continue }
+    best = Choice { parent: id, cost }
+  }
+
+  best
+}
+
+fn Router.choose_parent(edit self, now: Minute) {
+  best = @cheapest()
+  reason = @reason_to_switch(best) else return
+  @switches.push(Switch { at: now, from: @parent, to: best, reason })
+  @parent = best?.parent
+}
+
+fn Router.reason_to_switch(self, best: Choice?) -> Reason? {
+  parent = @parent else return if best is none { none } else { :found_route }
+  cost = @cost_via(parent) else return @fault_of(parent)
+  if cost - (try best).cost > @policy.margin { :cheaper(was: cost) } else { none }
+}
+
+// Says why a parent no longer works.
+fn Router.fault_of(self, parent: NodeId) -> Reason {
+  if @link_cost(parent) is none { return :link_down }
+  if @neighbors.get(parent)?.route is none { :parent_has_no_route } else { :loop_found }
+}

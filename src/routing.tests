@@ -1,0 +1,66 @@
+const me = NodeId(1)
+const alder = NodeId(2)
+const birch = NodeId(3)
+
+fn costing(cost: Cost) -> Route { Route { cost, hops: 1, parent: NodeId(0) } }
+
+// Has perfect links to both neighbors, and alder as its parent at a cost of 6.
+fn settled_router() -> Router {
+  var router = Router.new(me, Policy { max_hops: 3 })
+  router.hear(alder, costing(5), 0)
+  router.hear(birch, none, 0)
+  for _ in 0..500 { router.record_beacon([alder, birch], 0) }
+  router
+}
+
+test "a neighbor isn't a parent until the link has worked both ways" {
+  var router = Router.new(me, Policy { max_hops: 3 })
+  router.hear(alder, costing(5), 0)
+  expect router.route() is none
+  router.record_beacon([alder], 7)
+  expect router.switches == [
+    Switch { at: 7, from: none, to: Choice { parent: alder, cost: 6.98 }, reason: :found_route },
+  ]
+}
+
+test "a route is the link's cost plus the advertised one" {
+  expect settled_router().route() == Route { cost: 6, hops: 2, parent: alder }
+}
+
+test "an improvement of exactly the margin isn't enough" {
+  var router = settled_router()
+  router.hear(birch, costing(3.5), 1)
+  expect router.parent == alder
+  router.hear(birch, costing(3.49), 2)
+  expect router.switches.last()
+    == Switch { at: 2, from: alder, to: Choice { parent: birch, cost: 4.49 }, reason: :cheaper(6) }
+}
+
+table Fault     | reason: Reason {
+  silent        | :link_down
+  no_route      | :parent_has_no_route
+  routes_via_me | :loop_found
+  too_many_hops | :loop_found
+}
+
+test "a parent that stops working is left, even for a dearer one or for none" {
+  fault = each(Fault.all)
+  has_other = each(true, false)
+  var router = settled_router()
+  if has_other { router.hear(birch, costing(50), 1) }
+  match fault {
+    :silent => for _ in 0..20 { router.record_try(alder, false, 2) }
+    :no_route => router.hear(alder, none, 2)
+    :routes_via_me => router.hear(alder, Route { ..costing(5), parent: me }, 2)
+    :too_many_hops => router.hear(alder, Route { ..costing(5), hops: 3 }, 2)
+  }
+
+  to: Choice? = if has_other { Choice { parent: birch, cost: 51 } } else { none }
+  expect router.switches.last() == Switch { at: 2, from: alder, to, reason: fault.reason }
+}
+
+test "a route may pass through every sensor" {
+  var router = settled_router()
+  router.hear(alder, Route { ..costing(5), hops: 2 }, 1)
+  expect router.route()?.hops == 3
+}
