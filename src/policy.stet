@@ -12,6 +12,9 @@ pub type ExtraCost = Cost where 0 <= it <= 1_000_000_000
 pub type Minute = Size
 
 pub data Policy {
-  margin: ExtraCost = 1.5,  // A new parent has to be cheaper by more than this.
-  max_hops: Size,           // A longer route than this must contain a loop.
+  margin: ExtraCost = 1.5,    // A new parent has to be cheaper by more than this.
+  low_battery: Percent = 20,  // At or below this charge, a sensor is nearly drained.
+  surcharge: ExtraCost = 10,  // A nearly drained sensor adds this to the cost that it advertises.
+  beacon_every: Count = 30,   // In minutes.
+  max_hops: Size,             // A longer route than this must contain a loop.
 }

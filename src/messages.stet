@@ -1,0 +1,18 @@
+// What nodes say to each other. A node knows nothing of the forest except by these.
+import ./policy { Count, Minute }
+import ./routing { NodeId, Route }
+
+// Goes to everyone in range, and isn't acknowledged.
+pub data Broadcast {
+  from: NodeId,
+  route: Route?,
+
+  // A beacon echoes the nodes whose beacons its sender has heard since its last one. A beacon and
+  // its echo cross a link once in each direction, just as a packet and its reply do, so a sensor
+  // learns the cost of links that it sends no data on.
+  beacon: List<NodeId>? = none,
+}
+
+// Says whether it's time for something that a node does every `period` minutes. Nodes take turns,
+// so that their traffic is spread out.
+pub fn is_due(id: NodeId, period: Count, now: Minute) -> Bool { now % period == Int(id) % period }
