@@ -13,6 +13,18 @@ pub data Broadcast {
   beacon: List<NodeId>? = none,
 }
 
+pub data Reading { origin: NodeId, taken_at: Minute }
+
+// A copy of a reading, with the number of hops that it has made. A lost reply can leave two copies
+// of one reading in the forest.
+pub data Parcel { reading: Reading, hops: Size }
+
+// One try at passing a parcel to a parent. It carries its sender's route.
+pub data Packet { from: NodeId, to: NodeId, route: Route, parcel: Parcel }
+
+// Answers a packet. A parcel is refused if the queue is full, and then stays with its sender.
+pub data Reply { route: Route?, is_accepted: Bool }
+
 // Says whether it's time for something that a node does every `period` minutes. Nodes take turns,
 // so that their traffic is spread out.
 pub fn is_due(id: NodeId, period: Count, now: Minute) -> Bool { now % period == Int(id) % period }

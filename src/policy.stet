@@ -16,5 +16,7 @@ pub data Policy {
   low_battery: Percent = 20,  // At or below this charge, a sensor is nearly drained.
   surcharge: ExtraCost = 10,  // A nearly drained sensor adds this to the cost that it advertises.
   beacon_every: Count = 30,   // In minutes.
-  max_hops: Size,             // A longer route than this must contain a loop.
+  queue_size: Count = 32,
+  max_tries: Count = 30,  // A reading is given up after this many unanswered tries at one sensor.
+  max_hops: Size,         // A longer route than this must contain a loop.
 }

@@ -1,18 +1,39 @@
 // The rules that each sensor follows.
-import ./battery { Battery }
-import ./messages { Broadcast, is_due }
+import ./battery { Battery, Use }
+import ./messages { Broadcast, Packet, Parcel, Reading, Reply, is_due }
 import ./policy { Minute, Policy }
+import ./queue { Queue }
 import ./routing { NodeId, Route, Router }
+
+// How long a sensor waits after its parent has refused a parcel.
+const refusal_wait_minutes = 5
 
 pub type Sensor {
   pub readonly router: Router,
   pub readonly battery: Battery,
-  heard: List<NodeId> = [],      // The nodes for the next beacon to echo.
-  echoed_by: List<NodeId> = [],  // The nodes that have echoed the last beacon.
+  pub readonly queue: Queue,
+  pub readonly drained_at: Minute? = none,
+  paused_until: Minute = 0,
+  last_accepted: Map<NodeId, Parcel> = Map(),  // From each sender, to recognize a repeat.
+  heard: List<NodeId> = [],                    // The nodes for the next beacon to echo.
+  echoed_by: List<NodeId> = [],                // The nodes that have echoed the last beacon.
 }
+  claim if @battery.is_drained() { @queue.parcels.is_empty() }
+
+  // No reading vanishes. `finish_try` has its own claim, since it can hand one on.
+  claim every pub method except [finish_try] {
+    every reading: Reading {
+      if (old @queue).accounts_for(reading) { @queue.accounts_for(reading) }
+    }
+  }
 
 pub fn Sensor.new(id: NodeId, policy: Policy, battery: Battery) -> Sensor {
-  Sensor { router: Router.new(id, policy), battery }
+  Sensor {
+    router: Router.new(id, policy),
+    battery,
+    queue: Queue.new(policy.queue_size),
+    drained_at: if battery.is_drained() { 0 } else { none },
+  }
 }
 
 // Returns the route that this sensor advertises. A nearly drained one makes itself look dearer, so
@@ -44,7 +65,7 @@ pub fn Sensor.broadcast(edit self, now: Minute) -> Broadcast? {
   @router.record_beacon(@echoed_by, now)
   @echoed_by.clear()
   broadcast = Broadcast { from: @router.id, route: @route(), beacon: replace(edit @heard, []) }
-  @battery.spend(:beacon)
+  @pay_for(:beacon, now)
   broadcast
 }
 
@@ -54,5 +75,99 @@ pub fn Sensor.hear(edit self, broadcast: Broadcast, now: Minute) {
   if broadcast.beacon is some(echoes) {
     @heard.push(broadcast.from)
     if echoes.has(@router.id) { @echoed_by.push(broadcast.from) }
+  }
+}
+
+pub fn Sensor.take_reading(edit self, now: Minute) {
+  claim @queue.accounts_for(Reading { origin: @router.id, taken_at: now })
+
+  reading = Reading { origin: @router.id, taken_at: now }
+  if @battery.is_drained() {
+    @queue.log_loss(reading, :never_taken, now)
+  } else if @queue.is_full() {
+    @queue.log_loss(reading, :queue_full, now)
+  } else {
+    @queue.push(Parcel { reading, hops: 0 })
+  }
+}
+
+// Returns the packet that the sensor would try now. Once it's sent, call `finish_try`.
+pub fn Sensor.next_packet(self, now: Minute) -> Packet? {
+  claim if result is some(packet) {
+    not @battery.is_drained()
+      and packet.to == @router.parent
+      and packet.route == @route()
+      and packet.parcel == @queue.parcels.first()
+  }
+
+  if now < @paused_until { return none }
+  parcel = try @queue.parcels.first()
+  Packet { from: @router.id, to: try @router.parent, route: try @route(), parcel }
+}
+
+// Takes in the outcome of sending `next_packet`. The reply is none if it or the packet was lost.
+pub fn Sensor.finish_try(edit self, reply: Reply?, now: Minute) {
+  require not @queue.parcels.is_empty()
+  claim @battery.left == old @battery.left - 1
+
+  // Only the reading that the parent accepted may go without a trace.
+  claim every reading: Reading {
+    if (old @queue).accounts_for(reading) and not @queue.accounts_for(reading) {
+      reply?.is_accepted == true and reading == (old @queue).parcels[0].reading
+    }
+  }
+
+  parent = @router.parent else panic("a packet is only sent to a parent")
+  @router.record_try(parent, reply is not none, now)
+  if reply is some(answer) {
+    @router.hear(parent, answer.route, now)
+    if answer.is_accepted {
+      @queue.remove_first()
+    } else {
+      @paused_until = now + refusal_wait_minutes
+    }
+  } else {
+    @queue.record_miss(@router.policy.max_tries, now)
+  }
+
+  @pay_for(:data_try, now)
+}
+
+// Takes in a packet, and returns the reply.
+pub fn Sensor.receive(edit self, packet: Packet, now: Minute) -> Reply? {
+  claim (result is none) == (old @battery).is_drained()
+  claim @battery.left == old @battery.left - if result is none { 0 } else { 1 }
+  claim if result?.is_accepted == true {
+    @queue.accounts_for(packet.parcel.reading)
+      or old @last_accepted.get(packet.from) == packet.parcel
+  }
+
+  if @battery.is_drained() { return none }
+  @router.hear(packet.from, packet.route, now)
+  is_accepted = @accept(packet)
+  reply = Reply { route: @route(), is_accepted }
+  @pay_for(:reply, now)
+  reply
+}
+
+fn Sensor.accept(edit self, packet: Packet) -> Bool {
+  proved require not @battery.is_drained()
+
+  // A sender that missed the reply tries the same parcel again. One that comes back around a loop
+  // has made more hops, so it isn't mistaken for a repeat and thrown away.
+  if @last_accepted.get(packet.from) == packet.parcel { return true }
+  if @queue.is_full() { return false }
+  @last_accepted[packet.from] = packet.parcel
+  @queue.push(Parcel { ..packet.parcel, hops: packet.parcel.hops + 1 })
+  true
+}
+
+fn Sensor.pay_for(edit self, use: Use, now: Minute) {
+  proved require not @battery.is_drained()
+
+  @battery.spend(use)
+  if @battery.is_drained() {
+    @drained_at = now
+    @queue.lose_all(:battery_drained, now)
   }
 }

@@ -2,16 +2,29 @@ import ./link { Cost }
 
 const me = NodeId(1)
 const parent = NodeId(2)
-const defaults = Policy { max_hops: 9, beacon_every: 30 }
+const child = NodeId(3)
+const defaults = Policy { max_hops: 9, beacon_every: 30, max_tries: 3 }
 
 fn costing(cost: Cost) -> Route { Route { cost, hops: 1, parent: NodeId(0) } }
 
-// Has a perfect link to its parent, a route that costs 3, and this much charge out of 1,000.
+const accepted = Reply { route: costing(2), is_accepted: true }
+
+fn from_child(taken_at: Minute, hops: Size = 0, cost: Cost = 4) -> Packet {
+  parcel = Parcel { reading: Reading { origin: child, taken_at }, hops }
+  Packet { from: child, to: me, route: Route { cost, hops: 3, parent: me }, parcel }
+}
+
+fn Sensor.losses(self) -> List<(Minute, queue.Cause)> {
+  @queue.losses.map(loss => (loss.reading.taken_at, loss.cause))
+}
+
+// Has a perfect link to its parent, a route that costs 3, room for two readings, and this much
+// charge out of 1,000.
 fn routed_sensor(charge: battery.Charge = 1000) -> Sensor {
   var router = Router.new(me, defaults)
   router.hear(parent, costing(2), 0)
   for _ in 0..500 { router.record_try(parent, true, 0) }
-  Sensor { router, battery: Battery.new(1000, charge) }
+  Sensor { router, battery: Battery.new(1000, charge), queue: Queue.new(2) }
 }
 
 test "a sensor takes a route only from a neighbor that echoes its beacon" {
@@ -41,4 +54,73 @@ test "a drained sensor is silent and deaf" {
   expect sensor.broadcast(31) is none
   sensor.hear(Broadcast { from: parent, route: none }, 32)
   expect sensor.router.parent == parent
+}
+
+test "readings go to the parent oldest first, with the sender's cost" {
+  var sensor = routed_sensor()
+  sensor.take_reading(0)
+  expect sensor.receive(from_child(1), 1) == Reply { route: sensor.route(), is_accepted: true }
+  expect sensor.next_packet(2) == Packet {
+    from: me,
+    to: parent,
+    route: Route { cost: 3, hops: 2, parent },
+    parcel: Parcel { reading: Reading { origin: me, taken_at: 0 }, hops: 0 },
+  }
+
+  sensor.finish_try(accepted, 2)
+  expect sensor.next_packet(2)?.parcel == from_child(1, hops: 1).parcel
+  sensor.finish_try(accepted, 2)
+  expect sensor.next_packet(2) is none and sensor.losses() == []
+}
+
+test "a reading waits while there's no route" {
+  var sensor = routed_sensor()
+  sensor.take_reading(0)
+  sensor.hear(Broadcast { from: parent, route: none }, 1)
+  expect sensor.next_packet(2) is none
+  sensor.hear(Broadcast { from: parent, route: costing(2) }, 3)
+  expect sensor.next_packet(4) is not none
+}
+
+test "each reading gets its own tries" {
+  var sensor = routed_sensor()
+  for now in 0..2 { sensor.take_reading(now) }
+  for _ in 0..5 { sensor.finish_try(none, 2) }
+  expect sensor.losses() == [(0, :out_of_tries)]
+  sensor.finish_try(none, 2)
+  expect sensor.losses() == [(0, :out_of_tries), (1, :out_of_tries)]
+}
+
+test "a repeated packet is queued once, but one that went around a loop is queued again" {
+  var sensor = routed_sensor()
+  for _ in 0..2 { expect sensor.receive(from_child(0), 1)?.is_accepted == true }
+  expect sensor.queue.parcels.size == 1
+  _ = sensor.receive(from_child(0, hops: 3), 2)
+  expect sensor.queue.parcels.size == 2
+}
+
+test "a full queue refuses a packet and loses a new reading" {
+  var sensor = routed_sensor()
+  for now in 0..3 { sensor.take_reading(now) }
+  for _ in 0..2 {
+    expect sensor.receive(from_child(0), 3)?.is_accepted == false
+  }
+
+  expect sensor.losses() == [(2, :queue_full)]
+}
+
+test "a refused reading is kept, and tried again after five minutes" {
+  var sensor = routed_sensor()
+  sensor.take_reading(0)
+  sensor.finish_try(Reply { ..accepted, is_accepted: false }, 10)
+  expect sensor.next_packet(14) is none and sensor.next_packet(15) is not none
+}
+
+test "the last of the charge can still pass a reading on, and the rest are lost" {
+  var sensor = routed_sensor(1)
+  for now in 0..2 { sensor.take_reading(now) }
+  sensor.finish_try(accepted, 2)
+  sensor.take_reading(3)
+  expect sensor.losses() == [(1, :battery_drained), (3, :never_taken)]
+  expect sensor.drained_at == 2 and sensor.receive(from_child(0), 4) is none
 }

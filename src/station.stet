@@ -1,12 +1,15 @@
 // The rules that the station follows. It has mains power, and every route ends at it.
-import ./messages { Broadcast, is_due }
+import ./messages { Broadcast, Packet, Reading, Reply, is_due }
 import ./policy { Minute, Policy }
 import ./routing { NodeId, Route }
 
 pub const id = NodeId(0)
 const route = Route { cost: 0, hops: 0, parent: none }
 
+pub data Arrival { at: Minute, hops: Size }
+
 pub type Station {
+  pub readonly arrivals: Map<Reading, Arrival> = Map(),
   policy: Policy,
   heard: List<NodeId> = [],  // The nodes for the next beacon to echo.
 }
@@ -21,6 +24,30 @@ pub fn Station.broadcast(edit self, now: Minute) -> Broadcast? {
 
 pub fn Station.hear(edit self, broadcast: Broadcast) {
   if broadcast.beacon is not none { @heard.push(broadcast.from) }
+}
+
+// Takes in a reading. If several copies of it arrive, the first one counts.
+pub fn Station.receive(edit self, packet: Packet, now: Minute) -> Reply {
+  claim result.is_accepted and @arrivals.has(packet.parcel.reading)
+  claim every reading, arrival in old @arrivals { @arrivals.get(reading) == arrival }
+
+  parcel = packet.parcel
+  if not @arrivals.has(parcel.reading) {
+    @arrivals[parcel.reading] = Arrival { at: now, hops: parcel.hops + 1 }
+  }
+
+  Reply { route, is_accepted: true }
+}
+
+test "a reading that arrives twice is kept once" {
+  var station = Station.new(Policy { max_hops: 9 })
+  reading = Reading { origin: NodeId(3), taken_at: 3 }
+  parcel = messages.Parcel { reading, hops: 1 }
+  for now in [4, 5] {
+    expect station.receive(Packet { from: NodeId(1), to: id, route, parcel }, now).is_accepted
+  }
+
+  expect station.arrivals == Map.of_pairs([(reading, Arrival { at: 4, hops: 2 })])
 }
 
 test "a beacon echoes each beacon that was heard, once" {

@@ -1,0 +1,63 @@
+// The readings that a sensor holds, and its log of the ones that it has lost.
+import ./messages { Parcel, Reading }
+import ./policy { Count, Minute }
+
+pub table Cause   | text: Str {
+  queue_full      | "queue full"
+  out_of_tries    | "out of tries"
+  battery_drained | "battery drained"
+  never_taken     | "sensor already dead"
+}
+
+pub data Loss { reading: Reading, at: Minute, cause: Cause }
+
+pub type Queue {
+  pub readonly capacity: Count,
+  pub readonly parcels: List<Parcel> = [],  // The oldest is first.
+  pub readonly losses: List<Loss> = [],
+  pub readonly misses: Size = 0,  // The unanswered tries of the first parcel.
+}
+  claim @parcels.size <= @capacity
+
+pub fn Queue.new(capacity: Count) -> Queue { Queue { capacity } }
+
+// The reading is either here, or logged as lost.
+pub spec fn Queue.accounts_for(self, reading: Reading) -> Bool {
+  (any parcel in @parcels { parcel.reading == reading })
+    or any loss in @losses { loss.reading == reading }
+}
+
+pub fn Queue.is_full(self) -> Bool { @parcels.size == @capacity }
+
+pub fn Queue.push(edit self, parcel: Parcel) {
+  proved require not @is_full()
+
+  @parcels.push(parcel)
+}
+
+pub fn Queue.log_loss(edit self, reading: Reading, cause: Cause, now: Minute) {
+  @losses.push(Loss { reading, at: now, cause })
+}
+
+pub fn Queue.remove_first(edit self) -> ignorable Parcel {
+  require not @parcels.is_empty()
+
+  @misses = 0
+  @parcels.remove(0)
+}
+
+// Counts an unanswered try, and gives the first parcel up if that was its last.
+pub fn Queue.record_miss(edit self, max_tries: Count, now: Minute) {
+  require not @parcels.is_empty()
+
+  @misses += 1
+  if @misses < max_tries { return }
+  parcel = @remove_first()
+  @log_loss(parcel.reading, :out_of_tries, now)
+}
+
+pub fn Queue.lose_all(edit self, cause: Cause, now: Minute) {
+  @losses.append(@parcels.map(parcel => Loss { reading: parcel.reading, at: now, cause }))
+  @parcels.clear()
+  @misses = 0
+}
