@@ -11,6 +11,9 @@ pub data Broadcast {
   // its echo cross a link once in each direction, just as a packet and its reply do, so a sensor
   // learns the cost of links that it sends no data on.
   beacon: List<NodeId>? = none,
+
+  // The sender is checking its route, and asks everyone to broadcast theirs.
+  is_question: Bool = false,
 }
 
 pub data Reading { origin: NodeId, taken_at: Minute }

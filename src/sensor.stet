@@ -1,5 +1,6 @@
 // The rules that each sensor follows.
 import ./battery { Battery, Use }
+import ./link { Cost }
 import ./messages { Broadcast, Packet, Parcel, Reading, Reply, is_due }
 import ./policy { Minute, Policy }
 import ./queue { Queue }
@@ -8,11 +9,20 @@ import ./routing { NodeId, Route, Router }
 // How long a sensor waits after its parent has refused a parcel.
 const refusal_wait_minutes = 5
 
+// How long a sensor waits after its question. By then, every neighbor has had a turn to answer.
+const answer_wait_minutes = 2
+
+// A packet that set off a route check. `own_cost` is none if the sensor had no route.
+pub data Check { at: Minute, sender: NodeId, sender_cost: Cost, own_cost: Cost? }
+
 pub type Sensor {
   pub readonly router: Router,
   pub readonly battery: Battery,
   pub readonly queue: Queue,
   pub readonly drained_at: Minute? = none,
+  pub readonly checks: List<Check> = [],
+  owes_question: Bool = false,
+  owes_answer: Bool = false,
   paused_until: Minute = 0,
   last_accepted: Map<NodeId, Parcel> = Map(),  // From each sender, to recognize a repeat.
   heard: List<NodeId> = [],                    // The nodes for the next beacon to echo.
@@ -26,6 +36,13 @@ pub type Sensor {
       if (old @queue).accounts_for(reading) { @queue.accounts_for(reading) }
     }
   }
+
+  // Nothing cuts a route check short: only `broadcast` settles a question, and a wait never
+  // shrinks.
+  claim every pub method except [broadcast] {
+    if old @owes_question { @owes_question }
+  }
+  claim every pub method { @paused_until >= old @paused_until }
 
 pub fn Sensor.new(id: NodeId, policy: Policy, battery: Battery) -> Sensor {
   Sensor {
@@ -54,24 +71,37 @@ pub fn Sensor.route(self) -> Route? {
   route
 }
 
-// Returns what the sensor broadcasts in this minute.
+// Returns what the sensor broadcasts in this minute. One broadcast can be a beacon, a question and
+// an answer all at once.
 pub fn Sensor.broadcast(edit self, now: Minute) -> Broadcast? {
   claim @battery.left == old @battery.left - if result is none { 0 } else { 1 }
-
-  if @battery.is_drained() or not is_due(@router.id, @router.policy.beacon_every, now) {
-    return none
+  claim if old @owes_question and not (old @battery).is_drained() { result?.is_question == true }
+  claim if old @owes_question and not @owes_question {
+    result?.is_question == true and @paused_until >= now + 2
   }
 
+  is_beacon = is_due(@router.id, @router.policy.beacon_every, now)
+  if @battery.is_drained() or not (is_beacon or @owes_question or @owes_answer) { return none }
+  beacon: List<NodeId>? = if is_beacon { @end_beacon_period(now) } else { none }
+  broadcast = Broadcast { from: @router.id, route: @route(), beacon, is_question: @owes_question }
+  if @owes_question { @pause_until(now + answer_wait_minutes) }
+  @owes_question = false
+  @owes_answer = false
+  @pay_for(if is_beacon { :beacon } else { :route_check }, now)
+  broadcast
+}
+
+// Scores the last beacon by its echoes, and returns the nodes for the next one to echo.
+fn Sensor.end_beacon_period(edit self, now: Minute) -> List<NodeId> {
   @router.record_beacon(@echoed_by, now)
   @echoed_by.clear()
-  broadcast = Broadcast { from: @router.id, route: @route(), beacon: replace(edit @heard, []) }
-  @pay_for(:beacon, now)
-  broadcast
+  replace(edit @heard, [])
 }
 
 pub fn Sensor.hear(edit self, broadcast: Broadcast, now: Minute) {
   if @battery.is_drained() { return }
   @router.hear(broadcast.from, broadcast.route, now)
+  if broadcast.is_question { @owes_answer = true }
   if broadcast.beacon is some(echoes) {
     @heard.push(broadcast.from)
     if echoes.has(@router.id) { @echoed_by.push(broadcast.from) }
@@ -93,6 +123,7 @@ pub fn Sensor.take_reading(edit self, now: Minute) {
 
 // Returns the packet that the sensor would try now. Once it's sent, call `finish_try`.
 pub fn Sensor.next_packet(self, now: Minute) -> Packet? {
+  claim if @owes_question or now < @paused_until { result is none }
   claim if result is some(packet) {
     not @battery.is_drained()
       and packet.to == @router.parent
@@ -100,7 +131,7 @@ pub fn Sensor.next_packet(self, now: Minute) -> Packet? {
       and packet.parcel == @queue.parcels.first()
   }
 
-  if now < @paused_until { return none }
+  if @owes_question or now < @paused_until { return none }
   parcel = try @queue.parcels.first()
   Packet { from: @router.id, to: try @router.parent, route: try @route(), parcel }
 }
@@ -124,7 +155,7 @@ pub fn Sensor.finish_try(edit self, reply: Reply?, now: Minute) {
     if answer.is_accepted {
       @queue.remove_first()
     } else {
-      @paused_until = now + refusal_wait_minutes
+      @pause_until(now + refusal_wait_minutes)
     }
   } else {
     @queue.record_miss(@router.policy.max_tries, now)
@@ -142,13 +173,35 @@ pub fn Sensor.receive(edit self, packet: Packet, now: Minute) -> Reply? {
       or old @last_accepted.get(packet.from) == packet.parcel
   }
 
+  // A packet from a supposedly cheaper node starts a route check, and no other packet does.
+  claim if result is not none {
+    if (old self).route() is some(own) and own.cost < packet.route.cost {
+      @owes_question == old @owes_question
+    } else {
+      @owes_question
+    }
+  }
+
   if @battery.is_drained() { return none }
+  @check_sender(packet, now)
   @router.hear(packet.from, packet.route, now)
   is_accepted = @accept(packet)
   reply = Reply { route: @route(), is_accepted }
   @pay_for(:reply, now)
   reply
 }
+
+// Costs fall at every hop toward the station. If they don't, someone's news is stale, and the
+// packet may be in a loop.
+fn Sensor.check_sender(edit self, packet: Packet, now: Minute) {
+  own_cost = @route()?.cost
+  is_downhill = own_cost is some(cost) and cost < packet.route.cost
+  if is_downhill or @owes_question { return }
+  @owes_question = true
+  @checks.push(Check { at: now, sender: packet.from, sender_cost: packet.route.cost, own_cost })
+}
+
+fn Sensor.pause_until(edit self, end: Minute) { @paused_until = max(@paused_until, end) }
 
 fn Sensor.accept(edit self, packet: Packet) -> Bool {
   proved require not @battery.is_drained()

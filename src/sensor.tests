@@ -124,3 +124,49 @@ test "the last of the charge can still pass a reading on, and the rest are lost"
   expect sensor.losses() == [(1, :battery_drained), (3, :never_taken)]
   expect sensor.drained_at == 2 and sensor.receive(from_child(0), 4) is none
 }
+
+test "a packet from a node that's no dearer waits for a route check" {
+  cost: Cost = each(2, 3)
+  var sensor = routed_sensor()
+  for _ in 0..2 {
+    expect sensor.receive(from_child(0, cost: cost), 10)?.is_accepted == true
+  }
+
+  expect sensor.checks == [Check { at: 10, sender: child, sender_cost: cost, own_cost: 3 }]
+  expect sensor.next_packet(20) is none
+  expect sensor.broadcast(20) == Broadcast { from: me, route: sensor.route(), is_question: true }
+  expect sensor.next_packet(21) is none and sensor.broadcast(21) is none
+  expect sensor.next_packet(22)?.to == parent
+  expect sensor.battery.spent_on(:route_check) == 1
+}
+
+test "a packet from a dearer node goes straight on" {
+  var sensor = routed_sensor()
+  _ = sensor.receive(from_child(0, cost: 3.01), 10)
+  expect sensor.checks == [] and sensor.next_packet(10) is not none
+}
+
+test "a sensor with no route checks, whatever the sender's cost" {
+  var sensor = routed_sensor()
+  sensor.hear(Broadcast { from: parent, route: none }, 9)
+  expect sensor.receive(from_child(0, cost: 99), 10) == Reply { route: none, is_accepted: true }
+  expect sensor.broadcast(10)?.is_question == true
+}
+
+test "an answer that shows a loop keeps the packet out of it" {
+  var sensor = routed_sensor()
+  _ = sensor.receive(from_child(0, cost: 2), 10)
+  _ = sensor.broadcast(10)
+  sensor.hear(Broadcast { from: parent, route: Route { cost: 4, hops: 3, parent: me } }, 11)
+  expect sensor.next_packet(12) is none and sensor.queue.parcels.size == 1
+}
+
+test "a question is answered once, and a beacon can be the answer" {
+  var sensor = routed_sensor()
+  question = Broadcast { from: child, route: none, is_question: true }
+  sensor.hear(question, 10)
+  expect sensor.broadcast(10) == Broadcast { from: me, route: sensor.route() }
+  sensor.hear(question, 31)
+  expect sensor.broadcast(31)?.beacon is not none
+  expect sensor.broadcast(32) is none
+}

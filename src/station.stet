@@ -12,18 +12,22 @@ pub type Station {
   pub readonly arrivals: Map<Reading, Arrival> = Map(),
   policy: Policy,
   heard: List<NodeId> = [],  // The nodes for the next beacon to echo.
+  owes_answer: Bool = false,
 }
 
 pub fn Station.new(policy: Policy) -> Station { Station { policy } }
 
 // Returns what the station broadcasts in this minute.
 pub fn Station.broadcast(edit self, now: Minute) -> Broadcast? {
-  if not is_due(id, @policy.beacon_every, now) { return none }
-  Broadcast { from: id, route, beacon: replace(edit @heard, []) }
+  is_beacon = is_due(id, @policy.beacon_every, now)
+  if not (is_beacon or @owes_answer) { return none }
+  @owes_answer = false
+  Broadcast { from: id, route, beacon: if is_beacon { replace(edit @heard, []) } else { none } }
 }
 
 pub fn Station.hear(edit self, broadcast: Broadcast) {
   if broadcast.beacon is not none { @heard.push(broadcast.from) }
+  if broadcast.is_question { @owes_answer = true }
 }
 
 // Takes in a reading. If several copies of it arrive, the first one counts.
@@ -57,4 +61,11 @@ test "a beacon echoes each beacon that was heard, once" {
   expect station.broadcast(29) is none
   expect station.broadcast(30) == Broadcast { from: id, route, beacon: [NodeId(1)] }
   expect station.broadcast(60) == Broadcast { from: id, route, beacon: [] }
+}
+
+test "a question is answered once" {
+  var station = Station.new(Policy { max_hops: 9 })
+  station.hear(Broadcast { from: NodeId(1), route: none, is_question: true })
+  expect station.broadcast(1) == Broadcast { from: id, route }
+  expect station.broadcast(2) is none
 }
