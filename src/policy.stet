@@ -10,11 +10,13 @@ pub type ExtraCost = Cost where 0 <= it <= 1_000_000_000
 
 // A time, in minutes since the run began.
 pub type Minute = Size
+pub const minutes_per_day = 24 * 60
 
 pub data Policy {
   margin: ExtraCost = 1.5,    // A new parent has to be cheaper by more than this.
   low_battery: Percent = 20,  // At or below this charge, a sensor is nearly drained.
   surcharge: ExtraCost = 10,  // A nearly drained sensor adds this to the cost that it advertises.
+  reading_every: Count = 60,  // In minutes.
   beacon_every: Count = 30,   // In minutes.
   queue_size: Count = 32,
   max_tries: Count = 30,  // A reading is given up after this many unanswered tries at one sensor.

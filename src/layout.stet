@@ -1,0 +1,34 @@
+// A forest to simulate: its nodes, their batteries, and their links in each season.
+import ./battery { Battery }
+import ./policy { Count, Minute, Percent, Policy, minutes_per_day }
+import ./routing { NodeId }
+import ./station
+
+pub data Site { name: Text, battery: Battery }
+
+// The chance that a transmission gets from a to b, and from b to a.
+pub data Link { a: NodeId, b: NodeId, forward: Percent, back: Percent }
+
+// A link keeps its chances until a later season sets it again.
+pub data Season { name: Text, first_day: Count, links: List<Link> = [] }
+
+pub data Layout {
+  days: Count,
+  policy: Policy,
+  station_name: Text,
+  sites: List<Site>,      // One for each sensor.
+  seasons: List<Season>,  // In order, with the first beginning on day 1.
+}
+
+// Sensors are numbered from 1, since the station is 0.
+pub fn sensor_id(index: Int) -> NodeId { NodeId(index + 1) }
+pub fn sensor_index(id: NodeId) -> Int { Int(id) - 1 }
+
+pub fn Layout.name(self, id: NodeId) -> Str {
+  if id == station.id { @station_name } else { @sites[sensor_index(id)].name }
+}
+
+// Returns the first minute after the run.
+pub fn Layout.end(self) -> Minute { @days * minutes_per_day }
+
+pub fn Season.start(self) -> Minute { (@first_day - 1) * minutes_per_day }

@@ -1,0 +1,160 @@
+// Reads a layout from its text. README.md describes the format.
+import ./battery { Battery, Charge }
+import ./layout { Layout, Link, Season, Site, sensor_id }
+import ./link { Cost }
+import ./policy { Count, ExtraCost, Percent, Policy, max_number }
+import ./routing { NodeId }
+import ./station
+
+// `line` is none if the mistake is in the file as a whole.
+pub data Invalid { line: Int?, message: Text }
+
+data Mistake { message: Text }
+
+type Draft {
+  days: Count = 30,
+  policy: Policy = Policy { max_hops: 0 },
+  station_name: Text? = none,
+  sites: List<Site> = [],
+  seasons: List<Season> = [Season { name: "start", first_day: 1 }],
+  has_named_season: Bool = false,
+  ids: Map<Text, NodeId> = Map(),
+  settings_given: Set<Text> = Set(),
+  links_given: Set<(NodeId, NodeId)> = Set(),  // In the latest season.
+}
+
+pub fn parse(text: Str) -> Layout {
+  var draft = Draft {}
+  for index, line in text.trim_prefix("\u{feff}").lines() {
+    (statement, _) = line.cut('#')
+    draft.add(statement.words().list()) catch mistake {
+      fail Invalid { line: index + 1, message: mistake.message }
+    }
+  }
+
+  Layout {
+    days: draft.days,
+    policy: Policy { ..draft.policy, max_hops: draft.sites.size },
+    station_name: draft.station_name
+      else fail Invalid { line: none, message: "there's no station" },
+    sites: draft.sites,
+    seasons: draft.seasons,
+  }
+}
+
+fn Draft.add(edit self, words: [Str]) {
+  if words.any(word => word.char_list().any(c => c.is_unsafe_to_print())) {
+    fail Mistake { message: "there's a control character" }
+  }
+
+  match words {
+    [] => {}
+    ["station", name] => @add_station(name)
+    ["sensor", name, capacity] => @add_sensor(name, capacity, capacity)
+    ["sensor", name, capacity, charge] => @add_sensor(name, capacity, charge)
+    ["link", a, b, chance] => @add_link(a, b, chance, chance)
+    ["link", a, b, forward, back] => @add_link(a, b, forward, back)
+    ["season", name, day] => @add_season(name, parse_count(day))
+    ["set", name, value] => @set(name, value)
+    [keyword, ..] => fail Mistake { message: "expected {usage(keyword)}" }
+  }
+}
+
+table usage(keyword: Str) -> Str {
+  "station" => "station NAME"
+  "sensor"  => "sensor NAME CAPACITY [CHARGE]"
+  "link"    => "link NAME NAME CHANCE [CHANCE_BACK]"
+  "season"  => "season NAME FIRST_DAY"
+  "set"     => "set SETTING VALUE"
+  else      => "station, sensor, link, season or set"
+}
+
+fn Draft.add_station(edit self, name: Str) {
+  if @station_name is not none { fail Mistake { message: "there's already a station" } }
+  @add_name(name, station.id)
+  @station_name = name
+}
+
+fn Draft.add_sensor(edit self, name: Str, capacity_word: Str, charge_word: Str) {
+  capacity = parse_count(capacity_word)
+  charge = parse_number(charge_word, 0, capacity)
+  @add_name(name, sensor_id(@sites.size))
+  @sites.push(Site { name, battery: Battery.new(capacity, charge) })
+}
+
+fn Draft.add_name(edit self, name: Str, id: NodeId) {
+  if @ids.has(name) {
+    fail Mistake { message: "there's already a node named {name}" }
+  }
+
+  @ids[name] = id
+}
+
+fn Draft.add_link(edit self, a_name: Str, b_name: Str, forward: Str, back: Str) {
+  (a, b) = (@find(a_name), @find(b_name))
+  if a == b {
+    fail Mistake { message: "{a_name} can't be linked to itself" }
+  }
+
+  pair = (min(a, b), max(a, b))
+  if @links_given.has(pair) {
+    fail Mistake { message: "{a_name} and {b_name} are already linked in this season" }
+  }
+
+  @links_given.add(pair)
+  link = Link { a, b, forward: parse_percent(forward), back: parse_percent(back) }
+  @seasons[@seasons.size - 1].links.push(link)
+}
+
+fn Draft.find(self, name: Str) -> NodeId {
+  @ids.get(name) else fail Mistake { message: "no node named {name} is declared above" }
+}
+
+fn Draft.add_season(edit self, name: Str, first_day: Count) {
+  previous_day = @seasons[@seasons.size - 1].first_day
+  if first_day == 1 and not @has_named_season {
+    @seasons[0].name = name
+  } else if first_day > previous_day {
+    @seasons.push(Season { name, first_day })
+    @links_given.clear()
+  } else {
+    fail Mistake { message: "this season has to begin after day {previous_day}" }
+  }
+
+  @has_named_season = true
+}
+
+fn Draft.set(edit self, name: Str, value: Str) {
+  if @settings_given.has(name) { fail Mistake { message: "{name} is already set" } }
+  @settings_given.add(name)
+  match name {
+    "days" => @days = parse_count(value)
+    "reading-every" => @policy.reading_every = parse_count(value)
+    "beacon-every" => @policy.beacon_every = parse_count(value)
+    "margin" => @policy.margin = parse_cost(value)
+    "low-battery" => @policy.low_battery = parse_percent(value)
+    "surcharge" => @policy.surcharge = parse_cost(value)
+    "queue" => @policy.queue_size = parse_count(value)
+    "tries" => @policy.max_tries = parse_count(value)
+    else => fail Mistake { message: "there's no setting named {name}" }
+  }
+}
+
+fn parse_number(word: Str, low: Int, high: Int) -> Int {
+  if word.to_int() is some(number) and low <= number <= high { return number }
+  fail Mistake { message: "expected a whole number from {low} to {high}, not {word}" }
+}
+
+fn parse_count(word: Str) -> Count { parse_number(word, 1, max_number) }
+
+fn parse_percent(word: Str) -> Percent {
+  if word.strip_suffix("%")?.to_int() is some(number) and 0 <= number <= 100 { return number }
+  fail Mistake { message: "expected a whole percentage from 0% to 100%, not {word}" }
+}
+
+fn parse_cost(word: Str) -> ExtraCost {
+  if Cost.read(word) is some(cost) and 0 <= cost <= Cost(max_number) { return cost }
+  fail Mistake {
+    message: "expected a cost from 0 to {max_number} with at most two decimals, not {word}",
+  }
+}

@@ -1,0 +1,87 @@
+const sample = """
+  # A comment, and then a blank line.
+
+  set days 200
+  set reading-every 15
+  set beacon-every 10
+  set margin 0.25
+  set low-battery 5%
+  set surcharge 4
+  set queue 8
+  set tries 6
+  sensor x̱áay 900 450  # The station needn't come first.
+  station lodge
+  sensor fir 700
+  link lodge x̱áay 90%
+  link fir x̱áay 80% 60%
+  season leaf-out 91
+  link x̱áay fir 0%
+  """
+
+test "every kind of line is read" {
+  expect parse(each(Text(sample), "\u{feff}" + sample.replace("\n", "\r\n"))) == Layout {
+    days: 200,
+    policy: Policy {
+      margin: 0.25,
+      low_battery: 5,
+      surcharge: 4,
+      reading_every: 15,
+      beacon_every: 10,
+      queue_size: 8,
+      max_tries: 6,
+      max_hops: 2,
+    },
+    station_name: "lodge",
+    sites: [
+      Site { name: "x̱áay", battery: Battery.new(900, 450) },
+      Site { name: "fir", battery: Battery.new(700, 700) },
+    ],
+    seasons: [
+      Season { name: "start", first_day: 1, links: [joining(0, 1, 90, 90), joining(2, 1, 80, 60)] },
+      Season { name: "leaf-out", first_day: 91, links: [joining(1, 2, 0, 0)] },
+    ],
+  }
+}
+
+fn joining(a: Int, b: Int, forward: Percent, back: Percent) -> Link {
+  Link { a: NodeId(a), b: NodeId(b), forward, back }
+}
+
+test "a season on day 1 names the start, once" {
+  expect parse("station a\nseason winter 1").seasons == [Season { name: "winter", first_day: 1 }]
+  expect parse("station a\nseason winter 1\nseason thaw 1") fails Invalid { line: 3, .. }
+}
+
+table Slip        | line: Str             | message: Str {
+  keyword         | "tower a"             | "expected station, sensor, link, season or set"
+  words           | "sensor oak"          | "expected sensor NAME CAPACITY [CHARGE]"
+  second_station  | "station hut"         | "there's already a station"
+  same_name       | "sensor lodge 5"      | "there's already a node named lodge"
+  control         | "sensor o\u{1b}k 5"   | "there's a control character"
+  no_capacity     | "sensor oak 0"        | "expected a whole number from 1 to 1000000000, not 0"
+  overcharged     | "sensor oak 5 6"      | "expected a whole number from 0 to 5, not 6"
+  unknown_node    | "link fir oak 5%"     | "no node named oak is declared above"
+  self_link       | "link fir fir 5%"     | "fir can't be linked to itself"
+  same_link       | "link fir x̱áay 5%"    | "fir and x̱áay are already linked in this season"
+  no_sign         | "link fir lodge 1"    | "expected a whole percentage from 0% to 100%, not 1"
+  too_likely      | "link fir lodge 101%" | "expected a whole percentage from 0% to 100%, not 101%"
+  early_season    | "season fall 91"      | "this season has to begin after day 91"
+  same_setting    | "set days 3"          | "days is already set"
+  unknown_setting | "set speed 3"         | "there's no setting named speed"
+}
+
+test "a mistake is reported with its line" {
+  slip = each(Slip.all)
+  expect parse("{sample}\n{slip.line}") fails Invalid(e)
+    and e == Invalid { line: 18, message: slip.message }
+}
+
+expect parse("") fails Invalid { line: none, message: "there's no station" }
+expect parse("set margin {each("-1", "0.125", "1000000001", "lots")}") fails Invalid { line: 1, .. }
+
+test "damaged text is read or refused, and never panics" (position: u16, new_byte: u8?) {
+  var bytes = copy sample.bytes
+  index = Int(position) % bytes.size
+  if new_byte is some(byte) { bytes[index] = byte } else { bytes.truncate(index) }
+  _ = parse(bytes.utf8_lossy()) catch _ { return }
+}
