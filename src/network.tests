@@ -1,0 +1,89 @@
+import ./layout_file
+import ./routing { NodeId }
+
+// The nodes that most tests use. Each test adds its own links.
+const nodes = "station s; sensor a 99999; sensor b 99999; sensor c 99999"
+const a = NodeId(1)
+const b = NodeId(2)
+const c = NodeId(3)
+
+// Runs a layout whose lines are separated by semicolons, with each of five seeds.
+fn forest(lines: Str) -> Network { run(layout_file.parse(lines.replace(";", "\n")), each(0..5)) }
+
+fn Network.sensor(self, id: NodeId) -> read Sensor { @sensors[sensor_index(id)] }
+fn Network.parent_of(self, id: NodeId) -> NodeId? { @sensor(id).router.parent }
+
+test "on perfect links, each reading takes one try for each hop" {
+  network = forest("{nodes}; set days 2; link s a 100%; link a b 100%; link b c 100%")
+  expect network.station.arrivals.size == 3 * 48
+  expect network.station.arrivals.all((reading, arrival) => arrival.hops == Int(reading.origin))
+  expect network.sensors.map(sensor => sensor.battery.spent_on(:data_try)) == [144, 96, 48]
+  expect network.sensors.map(sensor => sensor.battery.spent_on(:reply)) == [96, 48, 0]
+  expect network.sensors.all(sensor => sensor.battery.spent_on(:beacon) == 96)
+}
+
+test "three good hops beat one bad one" {
+  network = forest("{nodes}; set days 5; link s a 95%; link a b 95%; link b c 95%; link s c 30%")
+  expect network.parent_of(c) == b
+}
+
+test "a link that's heard well but hears badly is avoided" {
+  network = forest("{nodes}; set days 5; link s a 95%; link a b 95%; link s b 100% 10%")
+  expect network.parent_of(b) == a
+}
+
+test "a link that works in only one direction is never used" {
+  network = forest("{nodes}; set days 2; link s a 100% 0%; link s b 0% 100%")
+  expect network.sensors.all(sensor => sensor.router.switches == [])
+}
+
+test "a sensor goes around the foliage, and comes back when it falls" {
+  summer =
+    "{nodes}; link s a 95%; link a b 95%; link b c 95%; link s c 95%; season summer 6; link s c 30%"
+  expect forest("{summer}; set days 5").parent_of(c) == station.id
+  expect forest("{summer}; set days 10").parent_of(c) == b
+}
+
+test "a link that recovers is noticed, though no data uses it" {
+  network = forest(
+    "{nodes}; link s a 95%; link a b 95%; link b c 95%; link s c 20%; season fall 6; link s c 100%; set days 12"
+  )
+  expect network.parent_of(c) == station.id
+}
+
+test "the margin stops a sensor from flapping between equal parents" {
+  diamond = "{nodes}; link s a 90%; link s b 90%; link a c 80%; link b c 80%"
+  expect forest("{diamond}; set margin 0").sensor(c).router.switches.size > 20
+  expect forest(diamond).sensor(c).router.switches.size <= 2
+}
+
+// c's cheapest way is through a, whose battery can't last 20 days of relaying.
+const weak_relay = "station s; sensor a 3500 2000; sensor b 99999; sensor c 99999; set days 20; set low-battery 50%; link s a 100%; link a c 100%"
+
+test "a nearly drained relay is spared, and outlives one that isn't" {
+  detour = "{weak_relay}; link s b 70%; link b c 70%"
+  spared = forest(detour)
+  expect spared.parent_of(c) == b and spared.sensor(a).drained_at is none
+  expect forest("{detour}; set surcharge 0").sensor(a).drained_at is not none
+}
+
+test "a nearly drained relay is still used if it's the only way" {
+  network = forest(weak_relay.replace("days 20", "days 10"))
+  expect network.sensor(a).battery.is_at_most(50) and network.parent_of(c) == a
+  expect network.station.arrivals.count((reading, _) => reading.origin == c) == 240
+}
+
+// Once a loses the station, each of the three takes another's stale route for a real one.
+const cut_off_ring =
+  "{nodes}; link s a 100%; link a b 100%; link b c 100%; link c a 100%; season storm 3; link s a 0%"
+
+test "data exposes a loop, and the sensors end it without losing a reading" {
+  network = forest("{cut_off_ring}; set days 3; set queue 99; set beacon-every 120")
+  expect network.sensors.any(sensor => sensor.checks.any(check => check.at >= 2 * 1440))
+  expect network.sensors.all(sensor => sensor.router.parent is none and sensor.queue.losses == [])
+}
+
+test "readings that were held through an outage all come home" {
+  network = forest("{cut_off_ring}; season calm 4; link s a 100%; set days 5; set queue 99")
+  expect network.station.arrivals.size == 3 * 5 * 24
+}
