@@ -1,0 +1,67 @@
+import ./forests { Forest }
+import ./layout { Layout }
+import ./layout_file
+import ./policy { Policy }
+
+fn fates(lines: Str) -> List<Fate> {
+  entries(network.run(layout_file.parse(lines.replace(";", "\n")), 1)).map(entry => entry.fate)
+}
+
+test "a stranded sensor queues what fits, and loses the rest" {
+  reading = Reading { origin: NodeId(1), taken_at: 721 }
+  expect fates("station s; sensor a 999; set days 1; set reading-every 720; set queue 1")
+    == [:queued(NodeId(1)), :lost(NodeId(1), Loss { reading, at: 721, cause: :queue_full })]
+}
+
+test "a drained battery loses what was queued and what was still to come" {
+  causes = fates("station s; sensor a 5; set days 1; set reading-every 720")
+    .map(fate => if fate is :lost(_, loss) { "{loss.cause.name} {loss.at}" } else { "" })
+  expect causes == ["battery_drained 121", "never_taken 721"]
+}
+
+test "a reading that its sender gave up on is still delivered if only the reply was lost" {
+  text = "station s\nsensor a 9999\nset days 3\nset tries 1\nlink a s 100% 60%"
+  forest = network.run(layout_file.parse(text), 1)
+  expect forest.sensors[0].queue.losses.size > 10
+  expect entries(forest).all(entry => entry.fate is :delivered(_))
+}
+
+test "in any forest, each reading is listed once, with a fate that the nodes bear out" (
+  sample: Forest,
+) {
+  forest = network.run(sample.layout(), sample.seed)
+  listed = entries(forest)
+  expect listed.size == 5 * 3 * 32
+    and Set.of(listed.map(entry => entry.reading)).size == listed.size
+  expect listed.count(entry => entry.fate is :delivered(_)) == forest.station.arrivals.size
+  for entry in listed {
+    reading = entry.reading
+    holders = forest.sensors.filter_map(sensor => {
+      if sensor.queue.parcels.any(parcel => parcel.reading == reading) {
+        sensor.router.id
+      } else {
+        none
+      }
+    })
+
+    match entry.fate {
+      :delivered(arrival) => expect arrival.at >= reading.taken_at and arrival.hops >= 1
+      :queued(holder) => expect holders.has(holder)
+      :lost(by, loss) => {
+        expect holders == [] and loss.reading == reading
+        expect forest.sensors[Int(by) - 1].queue.losses.has(loss)
+        expect forest.sensors.all(sensor => {
+          sensor.queue.losses.all(other => other.reading != reading or other.at <= loss.at)
+        })
+      }
+    }
+  }
+}
+
+test "with charge, room and tries to spare, no change in the links loses a reading" (
+  sample: Forest,
+) {
+  plan = Forest { ..sample, supplies: [:ample; 5] }.layout()
+  roomy = Layout { ..plan, policy: Policy { ..plan.policy, queue_size: 9999, max_tries: 9999 } }
+  expect entries(network.run(roomy, sample.seed)).all(entry => entry.fate is not :lost(_, _))
+}
