@@ -1,0 +1,91 @@
+// The lists in the report, with a line for each thing that happened in a run.
+import ./layout { Layout }
+import ./ledger { Entry, Fate }
+import ./network { Network }
+import ./policy { Minute, minutes_per_day }
+import ./routing { Switch }
+
+// Lists each change of parent.
+pub fn switches<E>(forest: Network, print: fn(Str) fails E) {
+  print("\nParent switches\n")
+  var lines = List<(Minute, Text)>()
+  for sensor in forest.sensors {
+    name = forest.layout.name(sensor.router.id)
+    for switch in sensor.router.switches {
+      lines.push((switch.at, "{name}: {describe_switch(switch, forest.layout)}"))
+    }
+  }
+
+  print_in_order(lines, print)
+}
+
+fn describe_switch(switch: Switch, plan: Layout) -> Text {
+  from = if switch.from is some(id) { plan.name(id) } else { "(none)" }
+  to: Text = if switch.to is some(choice) {
+    "{plan.name(choice.parent)} at cost {choice.cost}"
+  } else {
+    "(none)"
+  }
+
+  reason: Text = match switch.reason {
+    :found_route => "found a route"
+    :cheaper(was) => "down from {was}"
+    :link_down => "the link went down"
+    :parent_has_no_route => "the parent lost its route"
+    :loop_found => "the route was a loop"
+  }
+
+  "{from} -> {to}, {reason}"
+}
+
+// Lists each packet that set off a route check.
+pub fn checks<E>(forest: Network, print: fn(Str) fails E) {
+  print("\nRoute checks\n")
+  var lines = List<(Minute, Text)>()
+  for sensor in forest.sensors {
+    name = forest.layout.name(sensor.router.id)
+    for check in sensor.checks {
+      own: Text = if check.own_cost is some(cost) { "at cost {cost}" } else { "with no route" }
+      sender = forest.layout.name(check.sender)
+      lines.push(
+        (check.at, "{name}, {own}, got a packet from {sender} at cost {check.sender_cost}")
+      )
+    }
+  }
+
+  print_in_order(lines, print)
+}
+
+fn print_in_order<E>(take lines: List<(Minute, Text)>, print: fn(Str) fails E) {
+  if lines.is_empty() { print("(none)\n") }
+  lines.sort_by_int(((at, _)) => at)
+  for (at, line) in lines { print("{clock(at)}  {line}\n") }
+}
+
+// Lists each reading and its fate.
+pub fn readings<E>(entries: [Entry], plan: Layout, print: fn(Str) fails E) {
+  print("\nReadings\n")
+  if entries.is_empty() { print("(none)\n") }
+  for entry in entries {
+    reading = entry.reading
+    print(
+      "{clock(reading.taken_at)}  {plan.name(reading.origin)}: {describe_fate(entry.fate, plan)}\n"
+    )
+  }
+}
+
+fn describe_fate(fate: Fate, plan: Layout) -> Text {
+  match fate {
+    :delivered(arrival) =>
+      "delivered {clock(arrival.at)} in {arrival.hops.with_noun("hop", "hops")}"
+    :queued(holder) => "queued at {plan.name(holder)}"
+    :lost(by, loss) => "lost {clock(loss.at)} at {plan.name(by)}, {loss.cause.text}"
+  }
+}
+
+pub fn clock(minute: Minute) -> Text {
+  in_day = minute % minutes_per_day
+  "day {minute / minutes_per_day + 1} {(in_day / 60).zero_pad(2)}:{(in_day % 60).zero_pad(2)}"
+}
+
+expect clock(0) == "day 1 00:00" and clock(2879) == "day 2 23:59"
