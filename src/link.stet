@@ -3,8 +3,11 @@
 // A number of transmissions, to two places. Links, routes and the margin are all measured in it.
 pub type Cost = Decimal(2)
 
-// A link is taken to be down after this many unanswered tries in a row.
-pub const max_misses = 20
+// A link is taken to be down after a run of unanswered tries that's ten times as long as it usually
+// needs, within these limits. With one fixed length, a poor link that still works would often go
+// down by chance, and its sensor would change parents whatever the margin.
+const min_patience = 20
+const max_patience = 200
 
 // Each try makes the earlier ones fade by one part in this many, so that the estimate follows the
 // seasons. A shorter memory would make it noisy enough to cross the margin by chance.
@@ -12,34 +15,41 @@ const memory = 64
 const one_try = 4096
 
 type Weight = Int where 0 <= it <= memory * one_try
-type Misses = Int where 0 <= it <= max_misses
+type Patience = Int where 0 <= it <= max_patience
 
 // Fading counts of the tries that were made and of those that were answered. A new link starts as
 // down, with one miss on its record, so that a lucky first try doesn't make it look perfect.
-pub type Estimate { tries: Weight, answers: Weight, pub readonly misses_in_a_row: Misses }
-  claim @answers <= @tries
-  claim if @misses_in_a_row < max_misses { @answers > 0 }
-
-pub fn Estimate.new() -> Estimate {
-  Estimate { tries: one_try, answers: 0, misses_in_a_row: max_misses }
+pub type Estimate {
+  tries: Weight,
+  answers: Weight,
+  pub readonly patience: Patience,  // How many more misses in a row take the link down.
 }
+  claim @answers <= @tries
+  claim if @patience > 0 { @answers > 0 }
+
+pub fn Estimate.new() -> Estimate { Estimate { tries: one_try, answers: 0, patience: 0 } }
 
 // A try is a round trip, so it counts as answered only if the link worked in both directions.
 pub fn Estimate.record(edit self, is_answered: Bool) {
-  claim @misses_in_a_row == if is_answered { 0 } else { min(old @misses_in_a_row + 1, max_misses) }
+  claim if is_answered { @patience >= 20 } else { @patience == max(old @patience - 1, 0) }
 
   @tries = faded(@tries) + one_try
-  @answers = faded(@answers) + if is_answered { one_try } else { 0 }
-  @misses_in_a_row = if is_answered { 0 } else { min(@misses_in_a_row + 1, max_misses) }
+  @answers = faded(@answers)
+  if is_answered {
+    @answers += one_try
+    @patience = (10 * @tries / @answers).clamp(min_patience, max_patience)
+  } else if @patience > 0 {
+    @patience -= 1
+  }
 }
 
 fn faded(weight: Weight) -> Weight { weight - weight / memory }
 
 // Returns how many tries it takes to get a packet across, or none if the link is down.
 pub fn Estimate.cost(self) -> Cost? {
-  claim (result is none) == (@misses_in_a_row == max_misses)
+  claim (result is none) == (@patience == 0)
   claim if result is some(cost) { cost >= 1 }
 
-  if @misses_in_a_row == max_misses { return none }
+  if @patience == 0 { return none }
   Cost.units((100 * @tries + @answers / 2) / @answers)
 }

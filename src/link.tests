@@ -23,10 +23,11 @@ test "the estimate follows a link that gets worse and then better" {
   expect estimate.cost() == 1
 }
 
-test "a link is down after 20 misses in a row, and up again after one answer" {
+test "a link is down after a run of misses that suits its cost, and up again after one answer" {
+  (period, misses) = each((1, 20), (2, 20), (6, 57), (100, 200))
   var estimate = Estimate.new()
-  estimate.train(1)
-  for _ in 0..19 { estimate.record(false) }
+  estimate.train(period)
+  for _ in 1..misses { estimate.record(false) }
   expect estimate.cost() is not none
   estimate.record(false)
   expect estimate.cost() is none

@@ -57,6 +57,11 @@ test "the margin stops a sensor from flapping between equal parents" {
   expect forest(diamond).sensor(c).router.switches.size <= 2
 }
 
+test "a poor link that still works is seldom taken for a dead one" {
+  network = forest("{nodes}; set days 30; link s a 45% 35%")
+  expect network.sensor(a).router.switches.count(switch => switch.reason is :link_down) <= 2
+}
+
 // c's cheapest way is through a, whose battery can't last 20 days of relaying.
 const weak_relay = "station s; sensor a 3500 2000; sensor b 99999; sensor c 99999; set days 20; set low-battery 50%; link s a 100%; link a c 100%"
 
