@@ -5,7 +5,7 @@ station ranger
 
 #      name     capacity  charge
 sensor meadow   120000
-sensor creek    120000      38000  # Its battery wasn't changed this year.
+sensor creek    120000    38000  # Its battery wasn't changed this year.
 sensor alder    120000
 sensor cedar    120000
 sensor maple    120000

@@ -1,4 +1,4 @@
-// forest [LAYOUT] [--seed N]
+// forest [LAYOUT] [--seed N] [--summary]
 //
 // Simulates the layout in the named file, or on standard input if there's none, and prints a
 // report.
@@ -10,14 +10,18 @@ import ./layout_file
 import ./ledger
 import ./network
 import ./report
+import ./summary
 
 // Simulates forest sensors that route their readings to a station, and reports what happened.
 data Options {
   layout: cli.File?,
-  seed: Int = 1,  // decides which transmissions get through
+  seed: Int = 1,     // decides which transmissions get through
+  is_summary: Bool,  // leave out the lists of switches, checks and readings
 }
 
-Options is cli.Cli { layout as "LAYOUT", seed as "--seed N" }
+Options is cli.Cli {
+  layout as "LAYOUT", seed as "--seed N", is_summary as "--summary"
+}
 
 // The ways that a run can fail. Each one holds the message for the user.
 type Failure = invalid_layout(Text) | read_failed(Text) | write_failed(Text)
@@ -36,6 +40,8 @@ fn run(options: Options) {
   forest = network.run(read_layout(options.layout), options.seed)
   entries = ledger.entries(forest)
   io.with_stdout(add => {
+    add(summary.text(forest, entries))
+    if options.is_summary { return }
     report.switches(forest, text => add(text))
     report.checks(forest, text => add(text))
     report.readings(entries, forest.layout, text => add(text))

@@ -17,6 +17,37 @@ const storm = """
   link s a 0%
   """
 
+const storm_summary = """
+  3 sensors over 2 days
+  readings                   18
+  delivered                   8
+  queued                      4
+  lost                        6
+    queue full                2
+    sensor already dead       4
+  parent switches             5
+  route checks                1
+  data tries per delivery  3.88
+
+  Seasons
+  season  first day  readings  delivered  queued  lost
+  start           1         9          8       0     1
+  storm           2         9          0       4     5
+
+  Battery use, in transmissions
+  sensor  start  data  replies  beacons  checks  left  state
+  a         400    25        4       96       1   274  68%
+  b        9999     4        0       96       1  9898  98%
+  c          30     2        0       28       0     0  drained day 1 13:33
+
+  Routes at the end
+  sensor  parent     hops  cost  learned link  true link
+  a       (none)
+  b       (none)
+  c       (drained)
+
+  """
+
 const storm_lists = """
 
   Parent switches
@@ -59,8 +90,29 @@ fn with_tool(scene: fn()) {
 
 test "the whole report, from a file or from standard input" with scenarios {
   with_tool(() => {
-    expect run_command("storm") == CommandResult { stdout: storm_lists }
+    expect run_command("storm") == CommandResult { stdout: storm_summary + storm_lists }
+    expect run_command("storm --summary") == CommandResult { stdout: storm_summary }
     expect run_command("", input: storm) == run_command("storm")
+  })
+}
+
+test "the tables show a low battery and a learned route, and no season after the last day"
+    with scenarios {
+  with_tool(() => {
+    input = "set days 9\nstation s\nsensor a 5000 1000\nlink s a 100%\nseason late 10"
+    stdout = run_command("--summary", input: input).stdout
+    expect stdout.contains(
+      "a        1000   216        0      432       0   352  7%, nearly drained\n"
+    )
+    expect stdout.ends_with("a       s          1  11.00          1.00       1.00\n")
+    expect not stdout.contains("late")
+  })
+}
+
+test "a forest with no sensors has an empty report" with scenarios {
+  with_tool(() => {
+    expect run_command("", input: "station s").stdout
+      .ends_with("checks\n(none)\n\nReadings\n(none)\n")
   })
 }
 

@@ -83,6 +83,7 @@ fn describe_fate(fate: Fate, plan: Layout) -> Text {
   }
 }
 
+// Formats a time of the simulation, which begins on day 1 at midnight.
 pub fn clock(minute: Minute) -> Text {
   in_day = minute % minutes_per_day
   "day {minute / minutes_per_day + 1} {(in_day / 60).zero_pad(2)}:{(in_day % 60).zero_pad(2)}"
