@@ -19,6 +19,6 @@ pub data Policy {
   reading_every: Count = 60,  // In minutes.
   beacon_every: Count = 30,   // In minutes.
   queue_size: Count = 32,
-  max_tries: Count = 30,  // A reading is given up after this many unanswered tries at one sensor.
+  max_tries: Count = 30,  // A reading is given up after this many unanswered tries in a row.
   max_hops: Size,         // A longer route than this must contain a loop.
 }

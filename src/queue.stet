@@ -15,7 +15,7 @@ pub type Queue {
   pub readonly capacity: Count,
   pub readonly parcels: List<Parcel> = [],  // The oldest is first.
   pub readonly losses: List<Loss> = [],
-  pub readonly misses: Size = 0,  // The unanswered tries of the first parcel.
+  pub readonly misses: Size = 0,  // The first parcel's unanswered tries in a row.
 }
   claim @parcels.size <= @capacity
 
@@ -55,6 +55,9 @@ pub fn Queue.record_miss(edit self, max_tries: Count, now: Minute) {
   parcel = @remove_first()
   @log_loss(parcel.reading, :out_of_tries, now)
 }
+
+// A refusal shows that the link works, so the first parcel's tries start over.
+pub fn Queue.record_refusal(edit self) { @misses = 0 }
 
 pub fn Queue.lose_all(edit self, cause: Cause, now: Minute) {
   @losses.append(@parcels.map(parcel => Loss { reading: parcel.reading, at: now, cause }))

@@ -155,6 +155,7 @@ pub fn Sensor.finish_try(edit self, reply: Reply?, now: Minute) {
     if answer.is_accepted {
       @queue.remove_first()
     } else {
+      @queue.record_refusal()
       @pause_until(now + refusal_wait_minutes)
     }
   } else {

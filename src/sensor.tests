@@ -116,6 +116,17 @@ test "a refused reading is kept, and tried again after five minutes" {
   expect sensor.next_packet(14) is none and sensor.next_packet(15) is not none
 }
 
+test "a reading isn't given up while its parent keeps answering that it's full" {
+  var sensor = routed_sensor()
+  sensor.take_reading(0)
+  for round in 0..10 {
+    sensor.finish_try(none, 5 * round)
+    sensor.finish_try(Reply { ..accepted, is_accepted: false }, 5 * round)
+  }
+
+  expect sensor.losses() == []
+}
+
 test "the last of the charge can still pass a reading on, and the rest are lost" {
   var sensor = routed_sensor(1)
   for now in 0..2 { sensor.take_reading(now) }
