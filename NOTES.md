@@ -1,7 +1,7 @@
 # Notes
 
 ## Open questions about the spec
-- **When does a parent stop "working"?** Here, when a run of tries goes unanswered that's ten times the link's learned cost (at least 20 tries, at most 200), or it advertises no route, or its route comes back through the sensor or has more hops than the forest has sensors. A sensor leaves such a parent whatever the margin.
+- **When does a parent stop "working"?** Here, when a run of tries goes unanswered that's ten times the link's learned cost (at least 20 tries, at most 200), or it advertises no route, or its route comes back through the sensor or would have more than `max-hops` hops. A sensor leaves such a parent whatever the margin.
 - **Is a sender of equal cost "supposedly cheaper"?** Here it is. Every hop costs at least one try, so a tie is also stale news. Any sender is cheaper than a sensor that has no route.
 - **Does the margin outrank sparing a relay?** Here it does. A nearly drained relay adds a surcharge to its cost, so a margin above that surcharge can keep its children on it.
 

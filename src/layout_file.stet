@@ -13,7 +13,8 @@ data Mistake { message: Text }
 
 type Draft {
   days: Count = 30,
-  policy: Policy = Policy { max_hops: 0 },
+  policy: Policy = Policy { max_hops: 0 },  // `parse` fills in max_hops at the end.
+  max_hops: Count? = none,
   station_name: Text? = none,
   sites: List<Site> = [],
   seasons: List<Season> = [Season { name: "start", first_day: 1 }],
@@ -34,7 +35,7 @@ pub fn parse(text: Str) -> Layout {
 
   Layout {
     days: draft.days,
-    policy: Policy { ..draft.policy, max_hops: draft.sites.size },
+    policy: Policy { ..draft.policy, max_hops: draft.max_hops else draft.sites.size },
     station_name: draft.station_name
       else fail Invalid { line: none, message: "there's no station" },
     sites: draft.sites,
@@ -135,6 +136,7 @@ fn Draft.set(edit self, name: Str, value: Str) {
     "low-battery" => @policy.low_battery = parse_percent(value)
     "surcharge" => @policy.surcharge = parse_cost(value)
     "queue" => @policy.queue_size = parse_count(value)
+    "max-hops" => @max_hops = parse_count(value)
     "tries" => @policy.max_tries = parse_count(value)
     else => fail Mistake { message: "there's no setting named {name}" }
   }

@@ -52,6 +52,11 @@ test "a season on day 1 names the start, once" {
   expect parse("station a\nseason winter 1\nseason thaw 1") fails Invalid { line: 3, .. }
 }
 
+test "the hop limit is the number of sensors, unless it's set" {
+  expect parse("station s\nsensor a 1").policy.max_hops == 1
+  expect parse("set max-hops 9\nstation s\nsensor a 1").policy.max_hops == 9
+}
+
 table Slip        | line: Str             | message: Str {
   keyword         | "tower a"             | "expected station, sensor, link, season or set"
   words           | "sensor oak"          | "expected sensor NAME CAPACITY [CHARGE]"
