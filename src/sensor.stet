@@ -7,7 +7,7 @@ import ./queue { Queue }
 import ./routing { NodeId, Route, Router }
 
 // How long a sensor waits after its parent has refused a parcel.
-const refusal_wait_minutes = 5
+const refusal_wait_minutes = 1
 
 // How long a sensor waits after its question. By then, every neighbor has had a turn to answer.
 const answer_wait_minutes = 2

@@ -109,11 +109,11 @@ test "a full queue refuses a packet and loses a new reading" {
   expect sensor.losses() == [(2, :queue_full)]
 }
 
-test "a refused reading is kept, and tried again after five minutes" {
+test "a refused reading is kept, and tried again in the next minute" {
   var sensor = routed_sensor()
   sensor.take_reading(0)
   sensor.finish_try(Reply { ..accepted, is_accepted: false }, 10)
-  expect sensor.next_packet(14) is none and sensor.next_packet(15) is not none
+  expect sensor.next_packet(10) is none and sensor.next_packet(11) is not none
 }
 
 test "a reading isn't given up while its parent keeps answering that it's full" {
