@@ -1,3 +1,5 @@
+import random
+import ./forests { Forest }
 import ./layout_file
 import ./routing { NodeId }
 
@@ -91,4 +93,78 @@ test "data exposes a loop, and the sensors end it without losing a reading" {
 test "readings that were held through an outage all come home" {
   network = forest("{cut_off_ring}; season calm 4; link s a 100%; set days 5; set queue 99")
   expect network.station.arrivals.size == 3 * 5 * 24
+}
+
+test "in any forest, no data leaves a sensor for two minutes after a check begins" (
+  sample: Forest,
+) {
+  var network = Network.new(sample.layout(), sample.seed)
+  while network.now < network.layout.end() {
+    now = network.now
+    tries = network.sensors.map(sensor => sensor.battery.spent_on(:data_try))
+    network.run_minute()
+    for index, sensor in network.sensors {
+      // A check that a later node's packet began in this minute came after this sensor's turn.
+      is_checking = sensor.checks.last_items(2).any(check => {
+        check.at == now - 1 or (check.at == now and check.sender < sensor.router.id)
+      })
+
+      if is_checking { expect sensor.battery.spent_on(:data_try) == tries[index] }
+    }
+  }
+}
+
+test "in any forest, the reported switches join up and respect the margin" (sample: Forest) {
+  network = run(sample.layout(), sample.seed)
+  for sensor in network.sensors {
+    var parent: NodeId? = none
+    for switch in sensor.router.switches {
+      expect switch.from == parent and switch.to?.parent != parent
+      parent = switch.to?.parent
+      if switch.reason is :cheaper(was) {
+        expect switch.to is some(choice) and was - choice.cost > network.layout.policy.margin
+      }
+    }
+
+    expect parent == sensor.router.parent
+  }
+}
+
+// Puts the station and 24 sensors on a grid, with links of random quality to the eight around each.
+fn random_grid(seed: Int) -> Text {
+  var rng = random.new(seed), text = "set days 10;station n0"
+  for i in 1..25 { text += ";sensor n{i} 9999999" }
+  for i in 0..25 {
+    for j in 0..i {
+      if (i / 5 - j / 5).abs() <= 1 and (i % 5 - j % 5).abs() <= 1 {
+        text += ";link n{i} n{j} {rng.between(30, 100)}% {rng.between(30, 100)}%"
+      }
+    }
+  }
+
+  text
+}
+
+// Returns each node's least true cost, as someone who knew every link would find it.
+fn least_costs(plan: Layout) -> List<F64> {
+  var costs = List.filled(plan.sites.size + 1, F64.infinity())
+  costs[0] = 0.0
+  for _ in plan.sites {
+    for link in plan.seasons[0].links {
+      tries = 10_000.0 / F64(link.forward * link.back)
+      (i, j) = (Int(link.a), Int(link.b))
+      costs[i] = min(costs[i], costs[j] + tries)
+      costs[j] = min(costs[j], costs[i] + tries)
+    }
+  }
+
+  costs
+}
+
+test "readings take within 20% of the fewest tries that full knowledge allows" {
+  network = forest(random_grid(each(0..4)))
+  fewest = least_costs(network.layout).sum() * 240.0
+  tries = F64(network.sensors.sum(sensor => sensor.battery.spent_on(:data_try)))
+  expect network.station.arrivals.size > 24 * 239
+  expect 0.95 * fewest < tries < 1.2 * fewest
 }
