@@ -13,7 +13,7 @@ pub data Loss { reading: Reading, at: Minute, cause: Cause }
 
 pub type Queue {
   pub readonly capacity: Count,
-  pub readonly parcels: List<Parcel> = [],  // The oldest is first.
+  pub readonly parcels: Deque<Parcel> = Deque(),  // The oldest is first.
   pub readonly losses: List<Loss> = [],
   pub readonly misses: Size = 0,  // The first parcel's unanswered tries in a row.
 }
@@ -32,7 +32,7 @@ pub fn Queue.is_full(self) -> Bool { @parcels.size == @capacity }
 pub fn Queue.push(edit self, parcel: Parcel) {
   proved require not @is_full()
 
-  @parcels.push(parcel)
+  @parcels.push_back(parcel)
 }
 
 pub fn Queue.log_loss(edit self, reading: Reading, cause: Cause, now: Minute) {
@@ -43,7 +43,7 @@ pub fn Queue.remove_first(edit self) -> ignorable Parcel {
   require not @parcels.is_empty()
 
   @misses = 0
-  @parcels.remove(0)
+  @parcels.pop_front() else panic("the queue isn't empty")
 }
 
 // Counts an unanswered try, and gives the first parcel up if that was its last.

@@ -1,0 +1,33 @@
+#!/bin/sh
+# Runs large layouts through the built program, $PROGRAM, and counts the readings that it lists.
+set -e
+set -u
+
+expect_count() {
+  count=$(grep -cE "^day .*: ($1) " out || true)
+  [ "$count" = "$2" ] || { echo "expected $2 readings that are $1, but got $count"; exit 1; }
+}
+
+# A grid of 1,024 sensors that's cut off from the station for three days.
+awk 'BEGIN {
+  print "set days 10\nset max-hops 64\nstation s"
+  for (i = 0; i < 1024; i++) print "sensor n" i " 1000000"
+  for (i = 0; i < 1024; i++) {
+    if (i % 32 < 31) print "link n" i " n" i + 1 " " 60 + (i * 7) % 40 "%"
+    if (i < 992) print "link n" i " n" i + 32 " " 60 + (i * 13) % 40 "%"
+  }
+  print "link s n528 95%\nseason cut 5\nlink s n528 0%\nseason back 8\nlink s n528 95%"
+}' | "$PROGRAM" > out
+expect_count 'delivered|queued|lost' $((1024 * 10 * 24))
+
+# One sensor that holds 198 days of readings, and then sends them all at once.
+"$PROGRAM" > out <<LAYOUT
+set days 200
+set reading-every 1
+set queue 1000000000
+station s
+sensor a 1000000000
+season thaw 199
+link s a 100%
+LAYOUT
+expect_count delivered $((200 * 1440))
