@@ -2,7 +2,7 @@
 import ./battery { Battery, Charge }
 import ./layout { Layout, Link, Season, Site, sensor_id }
 import ./link { Cost }
-import ./policy { Count, ExtraCost, Percent, Policy, max_number }
+import ./policy { Count, ExtraCost, Percent, Policy, max_extra_cost, max_number }
 import ./routing { NodeId }
 import ./station
 
@@ -155,8 +155,8 @@ fn parse_percent(word: Str) -> Percent {
 }
 
 fn parse_cost(word: Str) -> ExtraCost {
-  if Cost.read(word) is some(cost) and 0 <= cost <= Cost(max_number) { return cost }
+  if Cost.read(word) is some(cost) and 0 <= cost <= max_extra_cost { return cost }
   fail Mistake {
-    message: "expected a cost from 0 to {max_number} with at most two decimals, not {word}",
+    message: "expected a cost from 0 to {max_extra_cost} with at most two decimals, not {word}",
   }
 }

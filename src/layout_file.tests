@@ -82,7 +82,7 @@ test "a mistake is reported with its line" {
 }
 
 expect parse("") fails Invalid { line: none, message: "there's no station" }
-expect parse("set margin {each("-1", "0.125", "1000000001", "lots")}") fails Invalid { line: 1, .. }
+expect parse("set margin {each("-1", "0.125", "1000000.01", "lots")}") fails Invalid { line: 1, .. }
 
 test "damaged text is read or refused, and never panics" (position: u16, new_byte: u8?) {
   var bytes = copy sample.bytes

@@ -1,12 +1,14 @@
 // The settings that all sensors in a forest share, and the units that they're in.
 import ./link { Cost }
 
-// This is far above any real forest's numbers. It only keeps the arithmetic from overflowing.
+// These are far above any real forest's numbers. They only keep the arithmetic from overflowing,
+// even for a route that has the highest surcharge at each of the most hops.
 pub const max_number = 1_000_000_000
+pub const max_extra_cost: Cost = 1_000_000
 
 pub type Count = Int where 1 <= it <= max_number
 pub type Percent = Int where 0 <= it <= 100
-pub type ExtraCost = Cost where 0 <= it <= 1_000_000_000
+pub type ExtraCost = Cost where 0 <= it <= max_extra_cost
 
 // A time, in minutes since the run began.
 pub type Minute = Size
