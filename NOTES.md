@@ -13,3 +13,15 @@
 5. A nearly drained relay is spared when there's a reasonable way around it, and still used when there isn't.
 6. Every transmission is paid for, and a drained sensor sends nothing.
 7. The same layout and seed give the same report.
+
+## Other rules that a user would notice
+- A data try, a reply, a beacon and a route check's question or answer each take one unit of charge. Listening and measuring are free, and the station never runs down.
+- Time moves in minutes from day 1 00:00. In each, the station and then the sensors take turns in the layout's order, so transmissions never collide. A sensor makes as many tries as it needs in its turn.
+- The nth sensor first reads and beacons n minutes in, wrapped to the period, so that traffic is spread out.
+- A link is unusable until it has worked in both directions. Its estimate follows roughly the last 64 tries, so an idle link's recovery takes a day or two to show.
+- Of equally cheap new parents, a sensor takes the one that it heard first.
+- A relay with a full queue refuses a packet, and its sender tries again in the next minute. So "queue full" only ever loses a sensor's own new reading.
+- A lost reply can leave two copies of a reading. It's delivered if either arrives, else queued if either is held, and else lost with the last copy.
+- The readings that a dead sensor would have taken are listed as lost.
+- A reading counts toward the season that it was due in. A season that begins after the last day is ignored, and the time before the first one is called "start".
+- Whole numbers in a layout go up to a billion, and the margin and surcharge up to a million.
