@@ -27,11 +27,33 @@ pub type Estimate {
   claim @answers <= @tries
   claim if @patience > 0 { @answers > 0 }
 
-pub fn Estimate.new() -> Estimate { Estimate { tries: one_try, answers: 0, patience: 0 } }
+pub fn Estimate.new() -> Estimate {
+  claim result.patience == 0
+
+  Estimate { tries: one_try, answers: 0, patience: 0 }
+}
+
+// Says that this estimate is what `before` may become by one try. After an answer, it takes ten
+// times the link's cost in misses to bring it down, to within one, and from 20 to 200 of them.
+pub spec fn Estimate.follows(self, before: Estimate, is_answered: Bool) -> Bool {
+  if is_answered {
+    @cost() is some(cost)
+      and 20 <= @patience <= 200
+      and (@patience == 200 or cost.units <= 10 * (@patience + 1))
+      and (@patience == 20 or cost.units >= 10 * @patience)
+  } else {
+    @patience == max(before.patience - 1, 0)
+  }
+}
 
 // A try is a round trip, so it counts as answered only if the link worked in both directions.
 pub fn Estimate.record(edit self, is_answered: Bool) {
-  claim if is_answered { @patience >= 20 } else { @patience == max(old @patience - 1, 0) }
+  claim @follows(old self, is_answered)
+
+  // An answer never makes a link look dearer, and a miss never makes it look cheaper.
+  claim if (old self).cost() is some(was) and @cost() is some(cost) {
+    if is_answered { cost <= was } else { cost >= was }
+  }
 
   @tries = faded(@tries) + one_try
   @answers = faded(@answers)
