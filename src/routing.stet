@@ -40,7 +40,7 @@ pub type Router {
   // A sensor is never left on a dead or needlessly dear route.
   claim every pub method { @is_settled() }
 
-  // Every change of parent is logged, and nothing else is.
+  // Every change of parent is logged with its true cost and reason, and nothing else is logged.
   claim every pub method {
     if @parent == old @parent {
       @switches == old @switches
@@ -49,10 +49,33 @@ pub type Router {
         and @switches == old @switches + [switch]
         and switch.from == old @parent
         and switch.to?.parent == @parent
+        and @bears_out(switch)
     }
   }
 
+  // A new parent is the cheapest one, and of equally cheap ones, the first that was heard.
+  claim every pub method {
+    if @parent != old @parent and @parent is some(chosen) { @is_first_choice(chosen) }
+  }
+
+  // No neighbor is forgotten or loses its place, so a newcomer comes after them all.
+  claim every pub method {
+    every id, _ in old @neighbors { @neighbors.position(id) == (old @neighbors).position(id) }
+  }
+
 pub fn Router.new(id: NodeId, policy: Policy) -> Router { Router { id, policy } }
+
+// How many neighbors were heard before this one first was. For a node that's yet to be heard,
+// that's all of them.
+spec fn Router.rank(self, id: NodeId) -> Int { @neighbors.position(id) else @neighbors.size }
+
+// The route that a node last advertised.
+pub spec fn Router.news_of(self, id: NodeId) -> Route? { @neighbors.get(id)?.route }
+
+// What has been learned of the link to a node.
+pub spec fn Router.link_to(self, id: NodeId) -> Estimate {
+  @neighbors.get(id)?.link else Estimate.new()
+}
 
 // The cost of reaching the station through a neighbor, in hundredths, or none if that neighbor
 // wouldn't work as a parent.
@@ -75,6 +98,30 @@ spec fn Router.is_settled(self) -> Bool {
         and @price(parent) is some(price)
         and price - offered <= @policy.margin.units
     }
+  }
+}
+
+// This neighbor works, none is cheaper, and none that was heard before it is as cheap.
+spec fn Router.is_first_choice(self, chosen: NodeId) -> Bool {
+  best = @price(chosen) else return false
+  every other, _ in @neighbors {
+    if @price(other) is some(price) {
+      price > best or (price == best and @rank(chosen) <= @rank(other))
+    }
+  }
+}
+
+// What the switch says of the new parent's cost, and of why the old one was left, is true.
+spec fn Router.bears_out(self, switch: Switch) -> Bool {
+  if switch.to is some(choice) and @price(choice.parent) != choice.cost.units { return false }
+  left = switch.from else return switch.reason is :found_route
+  match switch.reason {
+    :found_route => false
+    :cheaper(was) => @price(left) == was.units
+    :link_down => @link_to(left).patience == 0
+    :parent_has_no_route => @news_of(left) is none
+    :loop_found =>
+      @news_of(left) is some(route) and (route.parent == @id or route.hops >= @policy.max_hops)
   }
 }
 
@@ -122,13 +169,32 @@ fn Router.offer(self, neighbor: Neighbor) -> Cost? {
 
 // A tie goes to the neighbor that was heard first.
 fn Router.cheapest(self) -> Choice? {
-  claim if result is some(best) { @price(best.parent) == best.cost.units }
+  claim if result is some(best) {
+    @price(best.parent) == best.cost.units and @is_first_choice(best.parent)
+  }
+
   claim every id, _ in @neighbors {
     if @price(id) is some(price) { result is some(best) and best.cost.units <= price }
   }
 
   var best: Choice? = none
   for id, neighbor in @neighbors {
+    invariant every other, _ in @neighbors {
+      _rest.has(other) == (@rank(other) >= @neighbors.size - _rest.size())
+    }
+
+    invariant if best is some(leader) {
+      @price(leader.parent) == leader.cost.units and not _rest.has(leader.parent)
+    }
+
+    invariant every other, _ in @neighbors {
+      if not _rest.has(other) and @price(other) is some(price) {
+        best is some(leader)
+          and (price > leader.cost.units
+            or (price == leader.cost.units and @rank(leader.parent) <= @rank(other)))
+      }
+    }
+
     cost = @offer(neighbor) else continue
     if best is some(leader) and leader.cost <= cost { continue }
     best = Choice { parent: id, cost }

@@ -64,3 +64,17 @@ test "a route may pass through every sensor" {
   router.hear(alder, Route { ..costing(5), hops: 2 }, 1)
   expect router.route()?.hops == 3
 }
+
+test "of equally cheap new parents, the one that was heard first is taken" {
+  (first, second) = each((birch, NodeId(4)), (NodeId(4), birch))
+  var router = Router.new(me, Policy { max_hops: 3 })
+  router.hear(alder, costing(1), 0)
+  for id in [first, second] { router.hear(id, costing(5), 0) }
+  router.record_beacon([second, first, alder], 1)
+
+  // Being heard again doesn't change a neighbor's place.
+  again = each(first, second)
+  router.hear(again, costing(5), 2)
+  router.hear(alder, none, 3)
+  expect router.parent == first
+}
