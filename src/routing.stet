@@ -29,13 +29,7 @@ pub type Router {
   neighbors: Map<NodeId, Neighbor> = Map(),
 }
   // A working parent is left only for an improvement greater than the margin.
-  claim every pub method {
-    if old @parent is some(left) and @parent != left and @price(left) is some(was) {
-      @parent is some(chosen)
-        and @price(chosen) is some(price)
-        and was - price > @policy.margin.units
-    }
-  }
+  claim every pub method { @keeps_margin(old self) }
 
   // A sensor is never left on a dead or needlessly dear route.
   claim every pub method { @is_settled() }
@@ -77,6 +71,32 @@ pub spec fn Router.link_to(self, id: NodeId) -> Estimate {
   @neighbors.get(id)?.link else Estimate.new()
 }
 
+pub spec fn Router.has_news_of(self, before: Router) -> Bool {
+  every id: NodeId { @news_of(id) == before.news_of(id) }
+}
+
+pub spec fn Router.has_links_of(self, before: Router) -> Bool {
+  every id: NodeId { @link_to(id) == before.link_to(id) }
+}
+
+// Since `before`, the news of this node has become this route, and no other news has changed.
+pub spec fn Router.has_heard(self, before: Router, from: NodeId, route: Route?) -> Bool {
+  every id: NodeId {
+    @news_of(id) == if id == from { route } else { before.news_of(id) }
+  }
+}
+
+// Since `before`, the link to this node has had one try, and no other link has had any.
+pub spec fn Router.has_tried(self, before: Router, to: NodeId, is_answered: Bool) -> Bool {
+  @link_to(to).follows(before.link_to(to), is_answered)
+    and every id: NodeId { id == to or @link_to(id) == before.link_to(id) }
+}
+
+// Since `before`, every link has had one try, which just these nodes answered.
+pub spec fn Router.has_scored_beacon(self, before: Router, echoed_by: [NodeId]) -> Bool {
+  every id, _ in @neighbors { @link_to(id).follows(before.link_to(id), echoed_by.has(id)) }
+}
+
 // The cost of reaching the station through a neighbor, in hundredths, or none if that neighbor
 // wouldn't work as a parent.
 spec fn Router.price(self, id: NodeId) -> Int? {
@@ -89,9 +109,17 @@ spec fn Router.price(self, id: NodeId) -> Int? {
   }
 }
 
+// If the parent of `before` was left though it still works, the new one beats it by more than the
+// margin.
+pub spec fn Router.keeps_margin(self, before: Router) -> Bool {
+  if before.parent is some(left) and @parent != left and @price(left) is some(was) {
+    @parent is some(chosen) and @price(chosen) is some(price) and was - price > @policy.margin.units
+  }
+}
+
 // The parent works, and no neighbor beats it by more than the margin. There's no parent only if no
 // neighbor works.
-spec fn Router.is_settled(self) -> Bool {
+pub spec fn Router.is_settled(self) -> Bool {
   (if @parent is some(parent) { @price(parent) is not none }) and every other, _ in @neighbors {
     if @price(other) is some(offered) {
       @parent is some(parent)
@@ -127,12 +155,19 @@ spec fn Router.bears_out(self, switch: Switch) -> Bool {
 
 // Takes in a neighbor's latest advertisement.
 pub fn Router.hear(edit self, from: NodeId, route: Route?, now: Minute) {
+  claim @has_heard(old self, from, route) and @has_links_of(old self)
+
   @neighbors.get_or_insert(from, Neighbor { link: Estimate.new(), route: none }).route = route
   @choose_parent(now)
 }
 
 // Takes in the outcome of one try on the link to a neighbor that has been heard before.
 pub fn Router.record_try(edit self, to: NodeId, is_answered: Bool, now: Minute) {
+  claim @has_tried(old self, to, is_answered) and @has_news_of(old self)
+
+  // An answer from the parent is never a reason to leave it.
+  claim if is_answered and (old self).is_settled() and old @parent == to { @parent == to }
+
   edit neighbor = @neighbors.get(to) else panic("a sensor only sends to a node that it has heard")
   neighbor.link.record(is_answered)
   @choose_parent(now)
@@ -140,6 +175,8 @@ pub fn Router.record_try(edit self, to: NodeId, is_answered: Bool, now: Minute) 
 
 // Counts a beacon as one try on every link, answered by the neighbors that echoed it.
 pub fn Router.record_beacon(edit self, echoed_by: [NodeId], now: Minute) {
+  claim @has_scored_beacon(old self, echoed_by) and @has_news_of(old self)
+
   for id, edit neighbor in @neighbors { neighbor.link.record(echoed_by.has(id)) }
   @choose_parent(now)
 }
@@ -148,6 +185,8 @@ pub fn Router.route(self) -> Route? {
   claim if result is some(route) {
     route.parent == @parent and @parent is some(parent) and @price(parent) == route.cost.units
   }
+
+  claim if @is_settled() { (result is none) == (@parent is none) }
 
   parent = try @parent
   onward = try @neighbors.get(parent)?.route

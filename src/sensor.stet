@@ -30,6 +30,10 @@ pub type Sensor {
 }
   claim if @battery.is_drained() { @queue.parcels.is_empty() }
 
+  // The rules for parents hold of each whole step, even one that updates the router twice.
+  claim @router.is_settled()
+  claim every pub method { @router.keeps_margin(old @router) }
+
   // No reading vanishes. `finish_try` has its own claim, since it can hand one on.
   claim every pub method except [finish_try] {
     every reading: Reading {
@@ -53,18 +57,22 @@ pub fn Sensor.new(id: NodeId, policy: Policy, battery: Battery) -> Sensor {
   }
 }
 
+// Says that this is the router's route, with the surcharge exactly if the battery is nearly
+// drained. A message is written before it's paid for, so its claim passes the battery as it was.
+spec fn Sensor.advertises(self, sent: Route?, battery: Battery) -> Bool {
+  route = @router.route() else return sent is none
+  is_low = battery.left * 100 <= battery.capacity * @router.policy.low_battery
+  sent is some(advertised)
+    and advertised.parent == route.parent
+    and advertised.hops == route.hops
+    and advertised.cost.units
+      == route.cost.units + if is_low { @router.policy.surcharge.units } else { 0 }
+}
+
 // Returns the route that this sensor advertises. A nearly drained one makes itself look dearer, so
 // that its neighbors go around it if they can.
 pub fn Sensor.route(self) -> Route? {
-  claim if result is some(advertised) {
-    @router.route() is some(route)
-      and advertised.cost - route.cost
-        == if @battery.left * 100 <= @battery.capacity * @router.policy.low_battery {
-          @router.policy.surcharge
-        } else {
-          0
-        }
-  }
+  claim @advertises(result, @battery)
 
   var route = try @router.route()
   if @battery.is_at_most(@router.policy.low_battery) { route.cost += @router.policy.surcharge }
@@ -75,6 +83,21 @@ pub fn Sensor.route(self) -> Route? {
 // an answer all at once.
 pub fn Sensor.broadcast(edit self, now: Minute) -> Broadcast? {
   claim @battery.left == old @battery.left - if result is none { 0 } else { 1 }
+  claim if result is some(sent) {
+    sent.from == @router.id and @advertises(sent.route, old @battery)
+  }
+
+  // A beacon counts as a try on every link, and its echoes are used just once.
+  claim @router.has_news_of(old @router)
+  claim if result?.beacon is some(echoes) {
+    @router.has_scored_beacon(old @router, old @echoed_by)
+      and @echoed_by == []
+      and echoes == old @heard
+      and @heard == []
+  } else {
+    @router.has_links_of(old @router)
+  }
+
   claim if old @owes_question and not (old @battery).is_drained() { result?.is_question == true }
   claim if old @owes_question and not @owes_question {
     result?.is_question == true and @paused_until >= now + 2
@@ -99,6 +122,19 @@ fn Sensor.end_beacon_period(edit self, now: Minute) -> List<NodeId> {
 }
 
 pub fn Sensor.hear(edit self, broadcast: Broadcast, now: Minute) {
+  claim @router.has_links_of(old @router)
+  claim if not @battery.is_drained() {
+    @router.has_heard(old @router, broadcast.from, broadcast.route)
+  }
+
+  // A link counts as working only if the neighbor's beacon says that it heard this sensor's.
+  claim @echoed_by
+    == if not @battery.is_drained() and broadcast.beacon?.has(@router.id) == true {
+      old @echoed_by + [broadcast.from]
+    } else {
+      old @echoed_by
+    }
+
   if @battery.is_drained() { return }
   @router.hear(broadcast.from, broadcast.route, now)
   if broadcast.is_question { @owes_answer = true }
@@ -141,6 +177,15 @@ pub fn Sensor.finish_try(edit self, reply: Reply?, now: Minute) {
   require not @queue.parcels.is_empty()
   claim @battery.left == old @battery.left - 1
 
+  // The try counts on the parent's link, and a reply brings the parent's latest route.
+  claim old @router.parent is some(to)
+    and @router.has_tried(old @router, to, reply is not none)
+    and if reply is some(answer) {
+      @router.has_heard(old @router, to, answer.route)
+    } else {
+      @router.has_news_of(old @router)
+    }
+
   // Only the reading that the parent accepted may go without a trace.
   claim every reading: Reading {
     if (old @queue).accounts_for(reading) and not @queue.accounts_for(reading) {
@@ -172,6 +217,18 @@ pub fn Sensor.receive(edit self, packet: Packet, now: Minute) -> Reply? {
   claim if result?.is_accepted == true {
     @queue.accounts_for(packet.parcel.reading)
       or old @last_accepted.get(packet.from) == packet.parcel
+  }
+
+  // Data carries costs both ways: the sensor learns the sender's route, and replies with its own.
+  claim @router.has_links_of(old @router)
+  claim if result is some(reply) {
+    @router.has_heard(old @router, packet.from, packet.route)
+      and @advertises(reply.route, old @battery)
+  }
+
+  // A sender whose route comes through this sensor doesn't stay its parent, to get the packet back.
+  claim if result is not none and packet.route.parent == @router.id {
+    @router.parent != packet.from
   }
 
   // A packet from a supposedly cheaper node starts a route check, and no other packet does.

@@ -181,3 +181,26 @@ test "a question is answered once, and a beacon can be the answer" {
   expect sensor.broadcast(31)?.beacon is not none
   expect sensor.broadcast(32) is none
 }
+
+test "a nearly drained sensor puts its surcharge in every kind of message" {
+  var sensor = routed_sensor(200)
+  dear = Route { cost: 13, hops: 2, parent }
+  expect sensor.receive(from_child(0, cost: 14), 0)?.route == dear
+  expect sensor.next_packet(1)?.route == dear
+  sensor.hear(Broadcast { from: parent, route: costing(2), beacon: [me] }, 1)
+  expect sensor.broadcast(1)?.route == dear
+}
+
+test "a packet from the parent shows a loop by the route that it carries" {
+  var sensor = routed_sensor()
+  reply = sensor.receive(Packet { ..from_child(0), from: parent }, 10)
+  expect reply == Reply { route: none, is_accepted: true }
+  expect sensor.router.switches.last()?.reason == :loop_found and sensor.next_packet(10) is none
+}
+
+test "a reply brings the parent's new cost" {
+  var sensor = routed_sensor()
+  sensor.take_reading(0)
+  sensor.finish_try(Reply { route: costing(12), is_accepted: each(true, false) }, 1)
+  expect sensor.route()?.cost == 13
+}
