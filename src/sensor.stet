@@ -3,7 +3,7 @@ import ./battery { Battery, Use }
 import ./link { Cost }
 import ./messages { Broadcast, Packet, Parcel, Reading, Reply, is_due }
 import ./policy { Minute, Policy }
-import ./queue { Queue }
+import ./queue { Loss, Queue }
 import ./routing { NodeId, Route, Router }
 
 // How long a sensor waits after its parent has refused a parcel.
@@ -29,6 +29,7 @@ pub type Sensor {
   echoed_by: List<NodeId> = [],                // The nodes that have echoed the last beacon.
 }
   claim if @battery.is_drained() { @queue.parcels.is_empty() }
+  claim @queue.capacity == @router.policy.queue_size
 
   // The rules for parents hold of each whole step, even one that updates the router twice.
   claim @router.is_settled()
@@ -39,6 +40,19 @@ pub type Sensor {
     every reading: Reading {
       if (old @queue).accounts_for(reading) { @queue.accounts_for(reading) }
     }
+  }
+
+  // The log of losses only grows, and the reason that each new one states is true.
+  claim every pub method {
+    (old @queue.losses).is_prefix_of(@queue.losses)
+      and every at in old @queue.losses.size..@queue.losses.size {
+        @bears_out(@queue.losses[at], old self)
+      }
+  }
+
+  // Only a try counts against a reading's tries.
+  claim every pub method except [finish_try] {
+    @queue.misses == old @queue.misses or @battery.is_drained()
   }
 
   // Nothing cuts a route check short: only `broadcast` settles a question, and a wait never
@@ -54,6 +68,18 @@ pub fn Sensor.new(id: NodeId, policy: Policy, battery: Battery) -> Sensor {
     battery,
     queue: Queue.new(policy.queue_size),
     drained_at: if battery.is_drained() { 0 } else { none },
+  }
+}
+
+// Says that the loss's cause is what happened in the step from `before` to now.
+spec fn Sensor.bears_out(self, loss: Loss, before: Sensor) -> Bool {
+  is_new = loss.reading.origin == @router.id and loss.reading.taken_at == loss.at
+  match loss.cause {
+    :never_taken => is_new and before.battery.left == 0
+    :queue_full => is_new and before.queue.parcels.size == @router.policy.queue_size
+    :battery_drained => before.battery.left > 0 and @battery.left == 0 and @drained_at == loss.at
+    :out_of_tries => before.queue.parcels.first()?.reading == loss.reading
+      and before.queue.misses + 1 >= @router.policy.max_tries
   }
 }
 
@@ -147,6 +173,14 @@ pub fn Sensor.hear(edit self, broadcast: Broadcast, now: Minute) {
 pub fn Sensor.take_reading(edit self, now: Minute) {
   claim @queue.accounts_for(Reading { origin: @router.id, taken_at: now })
 
+  // With charge and room, the reading joins the end of the queue.
+  claim if @battery.left > 0 and old @queue.parcels.size < @router.policy.queue_size {
+    @queue.losses == old @queue.losses
+      and @queue.parcels.items()
+        == (old @queue.parcels).items()
+          + [Parcel { reading: Reading { origin: @router.id, taken_at: now }, hops: 0 }]
+  }
+
   reading = Reading { origin: @router.id, taken_at: now }
   if @battery.is_drained() {
     @queue.log_loss(reading, :never_taken, now)
@@ -185,6 +219,23 @@ pub fn Sensor.finish_try(edit self, reply: Reply?, now: Minute) {
     } else {
       @router.has_news_of(old @router)
     }
+
+  // `misses` counts unanswered tries in a row, and the last one that's allowed loses the reading.
+  claim if reply is none and old @queue.misses + 1 >= @router.policy.max_tries {
+    @queue.misses == 0
+      and @queue.losses.get(old @queue.losses.size)
+        == Loss { reading: old @queue.parcels[0].reading, at: now, cause: :out_of_tries }
+  } else {
+    @battery.is_drained()
+      or (@queue.losses == old @queue.losses
+        and @queue.misses == if reply is none { old @queue.misses + 1 } else { 0 })
+  }
+
+  claim if reply is not none {
+    every at in old @queue.losses.size..@queue.losses.size {
+      @queue.losses[at].cause is :battery_drained
+    }
+  }
 
   // Only the reading that the parent accepted may go without a trace.
   claim every reading: Reading {

@@ -3,7 +3,7 @@ import ./link { Cost }
 const me = NodeId(1)
 const parent = NodeId(2)
 const child = NodeId(3)
-const defaults = Policy { max_hops: 9, beacon_every: 30, max_tries: 3 }
+const defaults = Policy { max_hops: 9, beacon_every: 30, queue_size: 2, max_tries: 3 }
 
 fn costing(cost: Cost) -> Route { Route { cost, hops: 1, parent: NodeId(0) } }
 
