@@ -62,6 +62,14 @@ pub type Sensor {
   }
   claim every pub method { @paused_until >= old @paused_until }
 
+  // Only a packet starts a route check, and only a broadcast settles an answer that's owed.
+  claim every pub method except [receive] {
+    @checks == old @checks and (old @owes_question or not @owes_question)
+  }
+  claim every pub method except [broadcast] {
+    if old @owes_answer { @owes_answer }
+  }
+
 pub fn Sensor.new(id: NodeId, policy: Policy, battery: Battery) -> Sensor {
   Sensor {
     router: Router.new(id, policy),
@@ -124,7 +132,11 @@ pub fn Sensor.broadcast(edit self, now: Minute) -> Broadcast? {
     @router.has_links_of(old @router)
   }
 
+  // A sensor with charge asks or answers at its next turn, and an asker waits just two minutes.
   claim if old @owes_question and not (old @battery).is_drained() { result?.is_question == true }
+  claim if old @owes_answer and not (old @battery).is_drained() { result is not none }
+  claim if result is not none { not @owes_question and not @owes_answer }
+  claim @paused_until <= max(old @paused_until, now + 2)
   claim if old @owes_question and not @owes_question {
     result?.is_question == true and @paused_until >= now + 2
   }
@@ -152,6 +164,8 @@ pub fn Sensor.hear(edit self, broadcast: Broadcast, now: Minute) {
   claim if not @battery.is_drained() {
     @router.has_heard(old @router, broadcast.from, broadcast.route)
   }
+
+  claim if broadcast.is_question and not @battery.is_drained() { @owes_answer }
 
   // A link counts as working only if the neighbor's beacon says that it heard this sensor's.
   claim @echoed_by
@@ -193,9 +207,14 @@ pub fn Sensor.take_reading(edit self, now: Minute) {
 
 // Returns the packet that the sensor would try now. Once it's sent, call `finish_try`.
 pub fn Sensor.next_packet(self, now: Minute) -> Packet? {
-  claim if @owes_question or now < @paused_until { result is none }
+  claim (result is none)
+    == (@owes_question
+      or now < @paused_until
+      or @queue.parcels.is_empty()
+      or @router.parent is none)
   claim if result is some(packet) {
     not @battery.is_drained()
+      and packet.from == @router.id
       and packet.to == @router.parent
       and packet.route == @route()
       and packet.parcel == @queue.parcels.first()
@@ -290,6 +309,16 @@ pub fn Sensor.receive(edit self, packet: Packet, now: Minute) -> Reply? {
       @owes_question
     }
   }
+
+  // Each check is logged once, with the two costs that set it off.
+  claim @checks
+    == if @owes_question and not old @owes_question {
+      own_cost = (old self).route()?.cost
+      old @checks
+        + [Check { at: now, sender: packet.from, sender_cost: packet.route.cost, own_cost }]
+    } else {
+      old @checks
+    }
 
   if @battery.is_drained() { return none }
   @check_sender(packet, now)

@@ -19,6 +19,8 @@ pub fn Station.new(policy: Policy) -> Station { Station { policy } }
 
 // Returns what the station broadcasts in this minute.
 pub fn Station.broadcast(edit self, now: Minute) -> Broadcast? {
+  claim if old @owes_answer { result is not none }
+
   is_beacon = is_due(id, @policy.beacon_every, now)
   if not (is_beacon or @owes_answer) { return none }
   @owes_answer = false
@@ -26,6 +28,8 @@ pub fn Station.broadcast(edit self, now: Minute) -> Broadcast? {
 }
 
 pub fn Station.hear(edit self, broadcast: Broadcast) {
+  claim @owes_answer == (old @owes_answer or broadcast.is_question)
+
   if broadcast.beacon is not none { @heard.push(broadcast.from) }
   if broadcast.is_question { @owes_answer = true }
 }
