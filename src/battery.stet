@@ -24,9 +24,19 @@ pub fn Battery.is_at_most(self, percent: Percent) -> Bool { @left * 100 <= @capa
 
 pub fn Battery.spent_on(self, use: Use) -> Charge { @spent[Int(use)] }
 
+// Says that this is `before` less one unit of charge, which is booked to this use and no other.
+pub spec fn Battery.has_paid(self, before: Battery, use: Use) -> Bool {
+  @capacity == before.capacity
+    and @initial == before.initial
+    and @left == before.left - 1
+    and every other: Use {
+      @spent_on(other) == before.spent_on(other) + if other == use { 1 } else { 0 }
+    }
+}
+
 pub fn Battery.spend(edit self, use: Use) {
   proved require not @is_drained()
-  claim @left == old @left - 1 and @spent_on(use) == (old self).spent_on(use) + 1
+  claim @has_paid(old self, use)
 
   @left -= 1
   @spent[Int(use)] += 1

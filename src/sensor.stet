@@ -30,6 +30,13 @@ pub type Sensor {
 }
   claim if @battery.is_drained() { @queue.parcels.is_empty() }
   claim @queue.capacity == @router.policy.queue_size
+  claim (@drained_at is not none) == @battery.is_drained()
+
+  // A sensor keeps its name and settings, and only sending uses its charge.
+  claim every pub method {
+    @router.id == old @router.id and @router.policy == old @router.policy
+  }
+  claim every pub method except [broadcast, finish_try, receive] { @battery == old @battery }
 
   // The rules for parents hold of each whole step, even one that updates the router twice.
   claim @router.is_settled()
@@ -79,6 +86,12 @@ pub fn Sensor.new(id: NodeId, policy: Policy, battery: Battery) -> Sensor {
   }
 }
 
+// Says that one transmission was paid for since `before`, and that the time was noted if it took
+// the last of the charge.
+spec fn Sensor.has_paid(self, before: Sensor, use: Use, now: Minute) -> Bool {
+  @battery.has_paid(before.battery, use) and (@battery.left > 0 or @drained_at == now)
+}
+
 // Says that the loss's cause is what happened in the step from `before` to now.
 spec fn Sensor.bears_out(self, loss: Loss, before: Sensor) -> Bool {
   is_new = loss.reading.origin == @router.id and loss.reading.taken_at == loss.at
@@ -116,7 +129,12 @@ pub fn Sensor.route(self) -> Route? {
 // Returns what the sensor broadcasts in this minute. One broadcast can be a beacon, a question and
 // an answer all at once.
 pub fn Sensor.broadcast(edit self, now: Minute) -> Broadcast? {
-  claim @battery.left == old @battery.left - if result is none { 0 } else { 1 }
+  claim if result is some(sent) {
+    @has_paid(old self, if sent.beacon is none { :route_check } else { :beacon }, now)
+  } else {
+    @battery == old @battery
+  }
+
   claim if result is some(sent) {
     sent.from == @router.id and @advertises(sent.route, old @battery)
   }
@@ -228,7 +246,7 @@ pub fn Sensor.next_packet(self, now: Minute) -> Packet? {
 // Takes in the outcome of sending `next_packet`. The reply is none if it or the packet was lost.
 pub fn Sensor.finish_try(edit self, reply: Reply?, now: Minute) {
   require not @queue.parcels.is_empty()
-  claim @battery.left == old @battery.left - 1
+  claim @has_paid(old self, :data_try, now)
 
   // The try counts on the parent's link, and a reply brings the parent's latest route.
   claim old @router.parent is some(to)
@@ -283,7 +301,7 @@ pub fn Sensor.finish_try(edit self, reply: Reply?, now: Minute) {
 // Takes in a packet, and returns the reply.
 pub fn Sensor.receive(edit self, packet: Packet, now: Minute) -> Reply? {
   claim (result is none) == (old @battery).is_drained()
-  claim @battery.left == old @battery.left - if result is none { 0 } else { 1 }
+  claim if result is none { @battery == old @battery } else { @has_paid(old self, :reply, now) }
   claim if result?.is_accepted == true {
     @queue.accounts_for(packet.parcel.reading)
       or old @last_accepted.get(packet.from) == packet.parcel
