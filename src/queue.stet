@@ -16,6 +16,9 @@ pub type Queue {
   pub readonly parcels: Deque<Parcel> = Deque(),  // The oldest is first.
   pub readonly losses: List<Loss> = [],
   pub readonly misses: Size = 0,  // The first parcel's unanswered tries in a row.
+
+  // Every parcel that a parent has accepted. Only proofs keep this, to follow a reading onward.
+  pub readonly passed_on: ProofOnly<List<Parcel>> = proof_only([]),
 }
   claim @parcels.size <= @capacity
 
@@ -24,6 +27,14 @@ pub fn Queue.new(capacity: Count) -> Queue { Queue { capacity } }
 // The reading is either here, or logged as lost.
 pub spec fn Queue.accounts_for(self, reading: Reading) -> Bool {
   (any parcel in @parcels { parcel.reading == reading })
+    or any loss in @losses { loss.reading == reading }
+}
+
+// The reading has been here after this many hops: that copy is still here or was passed on, or the
+// reading is logged as lost.
+pub spec fn Queue.has_had(self, reading: Reading, hops: Int) -> Bool {
+  (any parcel in @parcels { parcel.reading == reading and parcel.hops == hops })
+    or (any parcel in @passed_on { parcel.reading == reading and parcel.hops == hops })
     or any loss in @losses { loss.reading == reading }
 }
 
@@ -39,7 +50,15 @@ pub fn Queue.log_loss(edit self, reading: Reading, cause: Cause, now: Minute) {
   @losses.push(Loss { reading, at: now, cause })
 }
 
-pub fn Queue.remove_first(edit self) -> ignorable Parcel {
+// Drops the first parcel, which the parent has accepted.
+pub fn Queue.pass_on_first(edit self) {
+  require not @parcels.is_empty()
+
+  @passed_on = proof_only(@passed_on + [@parcels[0]])
+  @remove_first()
+}
+
+fn Queue.remove_first(edit self) -> ignorable Parcel {
   require not @parcels.is_empty()
 
   @misses = 0

@@ -49,6 +49,17 @@ pub type Sensor {
     }
   }
 
+  // A repeat is only recognized if the parcel really was queued, and that's never forgotten.
+  claim every _, parcel in @last_accepted { @queue.has_had(parcel.reading, parcel.hops + 1) }
+  claim every pub method {
+    every reading: Reading {
+      every hops: Int {
+        if (old @queue).has_had(reading, hops) { @queue.has_had(reading, hops) }
+      }
+    }
+  }
+  claim every pub method except [finish_try] { @queue.passed_on == old @queue.passed_on }
+
   // The log of losses only grows, and the reason that each new one states is true.
   claim every pub method {
     (old @queue.losses).is_prefix_of(@queue.losses)
@@ -204,6 +215,7 @@ pub fn Sensor.hear(edit self, broadcast: Broadcast, now: Minute) {
 
 pub fn Sensor.take_reading(edit self, now: Minute) {
   claim @queue.accounts_for(Reading { origin: @router.id, taken_at: now })
+  claim @queue.has_had(Reading { origin: @router.id, taken_at: now }, 0)
 
   // With charge and room, the reading joins the end of the queue.
   claim if @battery.left > 0 and old @queue.parcels.size < @router.policy.queue_size {
@@ -281,12 +293,19 @@ pub fn Sensor.finish_try(edit self, reply: Reply?, now: Minute) {
     }
   }
 
+  claim @queue.passed_on
+    == if reply?.is_accepted == true {
+      old @queue.passed_on + [old @queue.parcels[0]]
+    } else {
+      old @queue.passed_on
+    }
+
   parent = @router.parent else panic("a packet is only sent to a parent")
   @router.record_try(parent, reply is not none, now)
   if reply is some(answer) {
     @router.hear(parent, answer.route, now)
     if answer.is_accepted {
-      @queue.remove_first()
+      @queue.pass_on_first()
     } else {
       @queue.record_refusal()
       @pause_until(now + refusal_wait_minutes)
@@ -306,6 +325,13 @@ pub fn Sensor.receive(edit self, packet: Packet, now: Minute) -> Reply? {
     @queue.accounts_for(packet.parcel.reading)
       or old @last_accepted.get(packet.from) == packet.parcel
   }
+
+  claim if result?.is_accepted == true {
+    @queue.has_had(packet.parcel.reading, packet.parcel.hops + 1)
+  }
+
+  // A packet is refused only for want of room.
+  claim if result?.is_accepted == false { old @queue.parcels.size == @router.policy.queue_size }
 
   // Data carries costs both ways: the sensor learns the sender's route, and replies with its own.
   claim @router.has_links_of(old @router)
