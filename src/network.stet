@@ -1,6 +1,6 @@
 // Runs a forest minute by minute. It only carries messages: every decision is a node's own.
 import ./layout { Layout, sensor_id, sensor_index }
-import ./messages { Broadcast, Packet, Reply, is_due }
+import ./messages { Broadcast, Packet, Reading, Reply, is_due }
 import ./policy { Minute }
 import ./radio { Radio }
 import ./sensor { Sensor }
@@ -11,12 +11,77 @@ pub type Network {
   pub readonly station: Station,
   pub readonly sensors: List<Sensor>,
   pub readonly radio: Radio,
-  now: Minute = 0,
+  pub readonly now: Minute = 0,
   seasons_begun: Size = 0,
+}
+  claim every index, sensor in @sensors { sensor.router.id == sensor_id(index) }
+
+  // Each reading that has been due was taken, or logged as lost.
+  claim every index in 0..@sensors.size {
+    every taken_at in 0..@now { @has_taken(index, taken_at) }
+  }
+
+  // Whatever a sensor has passed on did reach another node, one hop further.
+  claim every sensor in @sensors {
+    every parcel in sensor.queue.passed_on { @has_had(parcel.reading, parcel.hops + 1) }
+  }
+
+// The reading is at the station, in a queue or in a log of losses.
+pub spec fn Network.accounts_for(self, reading: Reading) -> Bool {
+  @station.arrivals.has(reading) or any sensor in @sensors { sensor.queue.accounts_for(reading) }
+}
+
+// No reading that has been due is missing from the whole forest, whatever the radio did.
+pub proof fn no_reading_vanishes(network: Network, index: Int, taken_at: Minute) {
+  require 0 <= index < network.sensors.size and taken_at < network.now
+  require is_due(sensor_id(index), network.layout.policy.reading_every, taken_at)
+  claim network.accounts_for(Reading { origin: sensor_id(index), taken_at })
+
+  prove network.has_taken(index, taken_at)
+
+  follow_copies(network, Reading { origin: sensor_id(index), taken_at }, 0)
+}
+
+// The copy that has made the most hops wasn't passed on to a sensor, so it's accounted for. That's
+// so even if it went around a loop.
+proof fn follow_copies(network: Network, reading: Reading, hops: Size) {
+  require network.has_had(reading, hops)
+  claim network.accounts_for(reading)
+  decreases (1 << 56) - hops
+
+  if hops < 1 << 56 and network.has_had(reading, hops + 1) {
+    follow_copies(network, reading, hops + 1)
+  }
+}
+
+// The reading is at the station, or some sensor has had it after this many hops.
+spec fn Network.has_had(self, reading: Reading, hops: Int) -> Bool {
+  @station.arrivals.has(reading) or any sensor in @sensors { sensor.queue.has_had(reading, hops) }
+}
+
+// No node has lost track of a reading since `before`, in the same minute of the same forest.
+spec fn Network.has_had_all_of(self, before: Network) -> Bool {
+  @now == before.now
+    and @layout == before.layout
+    and @sensors.size == before.sensors.size
+    and (every reading, _ in before.station.arrivals { @station.arrivals.has(reading) })
+    and every index, sensor in @sensors { sensor.queue.has_had_all_of(before.sensors[index].queue) }
+}
+
+// The sensor took the reading that was due at this time, if there was one, or logged it as lost.
+spec fn Network.has_taken(self, index: Int, taken_at: Minute) -> Bool {
+  if 0 <= index < @sensors.size
+      and is_due(sensor_id(index), @layout.policy.reading_every, taken_at) {
+    @sensors[index].queue.has_had(Reading { origin: sensor_id(index), taken_at }, 0)
+  }
 }
 
 // Returns the forest as it stands at the end of the layout's last day.
 pub fn run(layout: Layout, seed: Int) -> Network {
+  claim result.layout == layout
+    and result.now == layout.end()
+    and result.sensors.size == layout.sites.size
+
   var network = Network.new(layout, seed)
   while network.now < layout.end() { network.run_minute() }
   network
@@ -37,17 +102,27 @@ fn Network.new(layout: Layout, seed: Int) -> Network {
 
 // The nodes take turns, so transmissions never collide.
 fn Network.run_minute(edit self) {
+  claim @now == old @now + 1 and @layout == old @layout and @sensors.size == old @sensors.size
+
   if @layout.seasons.get(@seasons_begun) is some(season) and season.start() == @now {
     for link in season.links { @radio.set_link(link) }
     @seasons_begun += 1
   }
 
   if @station.broadcast(@now) is some(broadcast) { @spread(broadcast) }
-  for index in 0..@sensors.size { @run_turn(index) }
+  for index in 0..@sensors.size {
+    invariant @now == old @now and @layout == old @layout and @sensors.size == old @sensors.size
+    invariant every done in 0..index { @has_taken(done, @now) }
+
+    @run_turn(index)
+  }
+
   @now += 1
 }
 
 fn Network.run_turn(edit self, index: Int) {
+  claim @has_had_all_of(old self) and @has_taken(index, @now)
+
   if is_due(sensor_id(index), @layout.policy.reading_every, @now) {
     @sensors[index].take_reading(@now)
   }
@@ -56,13 +131,35 @@ fn Network.run_turn(edit self, index: Int) {
 
   // This ends, since each parcel has a limited number of tries, and none arrives during the turn.
   while @sensors[index].next_packet(@now) is some(packet) {
-    reply = @exchange(packet)
-    @sensors[index].finish_try(reply, @now)
+    invariant @has_had_all_of(old self) and @has_taken(index, @now)
+
+    @make_try(index, packet)
+  }
+}
+
+// Sends a sensor's next packet, and tells the sensor what came of it.
+fn Network.make_try(edit self, index: Int, packet: Packet) {
+  proved require 0 <= index < @sensors.size
+    and @sensors[index].queue.parcels.first() == packet.parcel
+  claim @has_had_all_of(old self)
+
+  reply = @exchange(packet)
+  spec before = self
+  @sensors[index].finish_try(reply, @now)
+  prove @has_had_all_of(before)
+  prove every reading: Reading {
+    every hops: Int {
+      if before.has_had(reading, hops) { @has_had(reading, hops) }
+    }
   }
 }
 
 fn Network.spread(edit self, broadcast: Broadcast) {
+  claim @has_had_all_of(old self)
+
   for id in @radio.listeners(broadcast.from) {
+    invariant @has_had_all_of(old self)
+
     if id == station.id {
       @station.hear(broadcast)
     } else {
@@ -73,6 +170,10 @@ fn Network.spread(edit self, broadcast: Broadcast) {
 
 // Carries a packet out and its reply back. Either can be lost, and the sender can't tell which.
 fn Network.exchange(edit self, packet: Packet) -> Reply? {
+  claim @has_had_all_of(old self)
+  claim every index, sensor in @sensors { sensor.has_sent_nothing(old @sensors[index]) }
+  claim if result?.is_accepted == true { @has_had(packet.parcel.reading, packet.parcel.hops + 1) }
+
   if not @radio.carries(packet.from, packet.to) { return none }
   reply = if packet.to == station.id {
     @station.receive(packet, @now)

@@ -21,6 +21,7 @@ pub type Queue {
   pub readonly passed_on: ProofOnly<List<Parcel>> = proof_only([]),
 }
   claim @parcels.size <= @capacity
+  claim every pub method { @has_had_all_of(old self) }
 
 pub fn Queue.new(capacity: Count) -> Queue { Queue { capacity } }
 
@@ -33,9 +34,19 @@ pub spec fn Queue.accounts_for(self, reading: Reading) -> Bool {
 // The reading has been here after this many hops: that copy is still here or was passed on, or the
 // reading is logged as lost.
 pub spec fn Queue.has_had(self, reading: Reading, hops: Int) -> Bool {
+  opaque
+
   (any parcel in @parcels { parcel.reading == reading and parcel.hops == hops })
     or (any parcel in @passed_on { parcel.reading == reading and parcel.hops == hops })
     or any loss in @losses { loss.reading == reading }
+}
+
+pub spec fn Queue.has_had_all_of(self, before: Queue) -> Bool {
+  every reading: Reading {
+    every hops: Int {
+      if before.has_had(reading, hops) { @has_had(reading, hops) }
+    }
+  }
 }
 
 pub fn Queue.is_full(self) -> Bool { @parcels.size == @capacity }

@@ -51,14 +51,10 @@ pub type Sensor {
 
   // A repeat is only recognized if the parcel really was queued, and that's never forgotten.
   claim every _, parcel in @last_accepted { @queue.has_had(parcel.reading, parcel.hops + 1) }
-  claim every pub method {
-    every reading: Reading {
-      every hops: Int {
-        if (old @queue).has_had(reading, hops) { @queue.has_had(reading, hops) }
-      }
-    }
-  }
-  claim every pub method except [finish_try] { @queue.passed_on == old @queue.passed_on }
+  claim every pub method { @queue.has_had_all_of(old @queue) }
+
+  // Only a try passes a reading on, and until then the oldest stays first.
+  claim every pub method except [finish_try] { @has_sent_nothing(old self) }
 
   // The log of losses only grows, and the reason that each new one states is true.
   claim every pub method {
@@ -101,6 +97,14 @@ pub fn Sensor.new(id: NodeId, policy: Policy, battery: Battery) -> Sensor {
 // the last of the charge.
 spec fn Sensor.has_paid(self, before: Sensor, use: Use, now: Minute) -> Bool {
   @battery.has_paid(before.battery, use) and (@battery.left > 0 or @drained_at == now)
+}
+
+// Says that no parcel was passed on since `before`, and that the first one wasn't overtaken.
+pub spec fn Sensor.has_sent_nothing(self, before: Sensor) -> Bool {
+  @queue.passed_on == before.queue.passed_on
+    and (before.queue.parcels.is_empty()
+      or @queue.parcels.is_empty()
+      or @queue.parcels[0] == before.queue.parcels[0])
 }
 
 // Says that the loss's cause is what happened in the step from `before` to now.
@@ -321,13 +325,12 @@ pub fn Sensor.finish_try(edit self, reply: Reply?, now: Minute) {
 pub fn Sensor.receive(edit self, packet: Packet, now: Minute) -> Reply? {
   claim (result is none) == (old @battery).is_drained()
   claim if result is none { @battery == old @battery } else { @has_paid(old self, :reply, now) }
-  claim if result?.is_accepted == true {
-    @queue.accounts_for(packet.parcel.reading)
-      or old @last_accepted.get(packet.from) == packet.parcel
-  }
 
+  // What's accepted has been queued, now or when it first came. Only a repeat may have left again.
   claim if result?.is_accepted == true {
     @queue.has_had(packet.parcel.reading, packet.parcel.hops + 1)
+      and (@queue.accounts_for(packet.parcel.reading)
+        or old @last_accepted.get(packet.from) == packet.parcel)
   }
 
   // A packet is refused only for want of room.
