@@ -25,10 +25,13 @@ pub type Queue {
 
 pub fn Queue.new(capacity: Count) -> Queue { Queue { capacity } }
 
+pub spec fn Queue.holds(self, reading: Reading) -> Bool {
+  any parcel in @parcels { parcel.reading == reading }
+}
+
 // The reading is either here, or logged as lost.
 pub spec fn Queue.accounts_for(self, reading: Reading) -> Bool {
-  (any parcel in @parcels { parcel.reading == reading })
-    or any loss in @losses { loss.reading == reading }
+  @holds(reading) or any loss in @losses { loss.reading == reading }
 }
 
 // The reading has been here after this many hops: that copy is still here or was passed on, or the
