@@ -111,7 +111,6 @@ fn Network.run_minute(edit self) {
 
   if @station.broadcast(@now) is some(broadcast) { @spread(broadcast) }
   for index in 0..@sensors.size {
-    invariant @now == old @now and @layout == old @layout and @sensors.size == old @sensors.size
     invariant every done in 0..index { @has_taken(done, @now) }
 
     @run_turn(index)
@@ -130,11 +129,7 @@ fn Network.run_turn(edit self, index: Int) {
   if @sensors[index].broadcast(@now) is some(broadcast) { @spread(broadcast) }
 
   // This ends, since each parcel has a limited number of tries, and none arrives during the turn.
-  while @sensors[index].next_packet(@now) is some(packet) {
-    invariant @has_had_all_of(old self) and @has_taken(index, @now)
-
-    @make_try(index, packet)
-  }
+  while @sensors[index].next_packet(@now) is some(packet) { @make_try(index, packet) }
 }
 
 // Sends a sensor's next packet, and tells the sensor what came of it.
@@ -144,22 +139,13 @@ fn Network.make_try(edit self, index: Int, packet: Packet) {
   claim @has_had_all_of(old self)
 
   reply = @exchange(packet)
-  spec before = self
   @sensors[index].finish_try(reply, @now)
-  prove @has_had_all_of(before)
-  prove every reading: Reading {
-    every hops: Int {
-      if before.has_had(reading, hops) { @has_had(reading, hops) }
-    }
-  }
 }
 
 fn Network.spread(edit self, broadcast: Broadcast) {
   claim @has_had_all_of(old self)
 
   for id in @radio.listeners(broadcast.from) {
-    invariant @has_had_all_of(old self)
-
     if id == station.id {
       @station.hear(broadcast)
     } else {
