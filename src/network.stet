@@ -78,12 +78,18 @@ spec fn Network.has_taken(self, index: Int, taken_at: Minute) -> Bool {
 
 // Returns the forest as it stands at the end of the layout's last day.
 pub fn run(layout: Layout, seed: Int) -> Network {
+  claim terminates
   claim result.layout == layout
     and result.now == layout.end()
     and result.sensors.size == layout.sites.size
 
   var network = Network.new(layout, seed)
-  while network.now < layout.end() { network.run_minute() }
+  while network.now < layout.end() {
+    decreases layout.end() - network.now
+
+    network.run_minute()
+  }
+
   network
 }
 
@@ -122,14 +128,30 @@ fn Network.run_minute(edit self) {
 fn Network.run_turn(edit self, index: Int) {
   claim @has_had_all_of(old self) and @has_taken(index, @now)
 
+  // Only what a sensor offers goes on the air, and each try is paid for.
+  claim before Network.spread(_, sent) {
+    last Sensor.broadcast returned some(offered) and offered == sent
+  }
+
+  claim before Network.exchange(_, sent) {
+    last Sensor.next_packet returned some(offered) and offered == sent
+  }
+
+  claim Network.spread.calls.size <= 1
+  claim Network.exchange.calls.size == Sensor.finish_try.calls.size
+
   if is_due(sensor_id(index), @layout.policy.reading_every, @now) {
     @sensors[index].take_reading(@now)
   }
 
   if @sensors[index].broadcast(@now) is some(broadcast) { @spread(broadcast) }
 
-  // This ends, since each parcel has a limited number of tries, and none arrives during the turn.
-  while @sensors[index].next_packet(@now) is some(packet) { @make_try(index, packet) }
+  // This ends soon, since each parcel has a limited number of tries, and none arrives meanwhile.
+  while @sensors[index].next_packet(@now) is some(packet) {
+    decreases @sensors[index].battery.left
+
+    @make_try(index, packet)
+  }
 }
 
 // Sends a sensor's next packet, and tells the sensor what came of it.
@@ -137,6 +159,7 @@ fn Network.make_try(edit self, index: Int, packet: Packet) {
   proved require 0 <= index < @sensors.size
     and @sensors[index].queue.parcels.first() == packet.parcel
   claim @has_had_all_of(old self)
+  claim @sensors[index].battery.left < old @sensors[index].battery.left
 
   reply = @exchange(packet)
   @sensors[index].finish_try(reply, @now)
@@ -158,6 +181,7 @@ fn Network.spread(edit self, broadcast: Broadcast) {
 fn Network.exchange(edit self, packet: Packet) -> Reply? {
   claim @has_had_all_of(old self)
   claim every index, sensor in @sensors { sensor.has_sent_nothing(old @sensors[index]) }
+  claim every index, sensor in @sensors { sensor.battery.left <= old @sensors[index].battery.left }
   claim if result?.is_accepted == true { @has_had(packet.parcel.reading, packet.parcel.hops + 1) }
 
   if not @radio.carries(packet.from, packet.to) { return none }
