@@ -1,6 +1,8 @@
 import random
 import ./forests { Forest }
+import ./layout { Link, Season }
 import ./layout_file
+import ./policy { Policy, minutes_per_day }
 import ./routing { NodeId }
 
 // The nodes that most tests use. Each test adds its own links.
@@ -93,6 +95,105 @@ test "data exposes a loop, and the sensors end it without losing a reading" {
 test "readings that were held through an outage all come home" {
   network = forest("{cut_off_ring}; season calm 4; link s a 100%; set days 5; set queue 99")
   expect network.station.arrivals.size == 3 * 5 * 24
+}
+
+// Follows the parents from this node, and returns the node that has none, or none if they loop.
+fn Network.end_of_route(self, start: NodeId) -> NodeId? {
+  var id = start
+  for _ in 0..=@sensors.size {
+    if id == station.id { return id }
+    id = @parent_of(id) else return id
+  }
+
+  none
+}
+
+// Runs to the end of this day, and returns for how many minutes there was a loop of parents.
+fn Network.count_looping_minutes(edit self, last_day: Int) -> Int {
+  var minutes = 0
+  while @now < last_day * minutes_per_day {
+    @run_minute()
+    if @sensors.any(sensor => @end_of_route(sensor.router.id) is none) { minutes += 1 }
+  }
+
+  minutes
+}
+
+// Sensors in a ring, in which each can reach the next two, so that stale routes abound. The first
+// has the only link to the station, and that's cut for day 2.
+fn cut_off_band(size: Int, percent: Int) -> Layout {
+  var text = "set days 3\nset queue 999\nset tries 999\nstation s\n"
+  for i in 0..size { text += "sensor n{i} 999999\n" }
+  for i in 0..size {
+    for step in 1..=2 { text += "link n{i} n{(i + step) % size} {percent}%\n" }
+  }
+
+  text += "link s n0 100%\nseason cut 2\nlink s n0 0%\nseason back 3\nlink s n0 100%"
+  layout_file.parse(text)
+}
+
+test "a band that's cut off falls into loops, ends them, and later brings every reading home" {
+  size = each(5, 8, 13, 21)
+  var network = Network.new(cut_off_band(size, each(100, 70)), each(0..3))
+  _ = network.count_looping_minutes(1)
+  expect 0 < network.count_looping_minutes(2) < 12 * 60
+  expect network.sensors.all(sensor => sensor.router.parent is none)
+
+  _ = network.count_looping_minutes(3)
+  expect network.sensors.all(sensor => network.end_of_route(sensor.router.id) == station.id)
+  expect network.station.arrivals.count((reading, _) => reading.taken_at < 2 * minutes_per_day)
+    == size * 48
+}
+
+// Adds two days in which each direction of a link always works, unless it was blocked. Beacons come
+// often enough that weak batteries are gone by then, and that a dead link runs out of patience.
+fn with_calm_ending(plan: Layout) -> Layout {
+  var latest = Map<(NodeId, NodeId), Link>()
+  for season in plan.seasons {
+    for link in season.links { latest[(link.a, link.b)] = link }
+  }
+
+  links = latest.map((_, link) => Link {
+    ..link,
+    forward: min(100 * link.forward, 100),
+    back: min(100 * link.back, 100),
+  })
+
+  Layout {
+    ..plan,
+    days: plan.days + 2,
+    policy: Policy { ..plan.policy, beacon_every: 10 },
+    seasons: plan.seasons + [Season { name: "calm", first_day: plan.days + 1, links }],
+  }
+}
+
+// Returns the nodes that the last season's two-way links and living sensors join to the station.
+fn Network.joined(self) -> Set<NodeId> {
+  var joined = Set.of([station.id])
+  for _ in @sensors {
+    for link in @layout.seasons[@layout.seasons.size - 1].links {
+      if link.forward == 0 or link.back == 0 { continue }
+      for (from, to) in [(link.a, link.b), (link.b, link.a)] {
+        if joined.has(from) and not joined.has(to) and not @sensor(to).battery.is_drained() {
+          joined.add(to)
+        }
+      }
+    }
+  }
+
+  joined
+}
+
+test "in any forest that calms down, each route leads home, and a cut-off sensor has none" (
+  sample: Forest,
+) {
+  network = run(with_calm_ending(sample.layout()), sample.seed)
+  joined = network.joined()
+  for sensor in network.sensors {
+    id = sensor.router.id
+    if sensor.battery.is_drained() { continue }
+    expect network.end_of_route(id) == if joined.has(id) { station.id } else { id }
+  }
 }
 
 test "in any forest, no data leaves a sensor for two minutes after a check begins" (

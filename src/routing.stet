@@ -188,6 +188,15 @@ pub fn Router.route(self) -> Route? {
 
   claim if @is_settled() { (result is none) == (@parent is none) }
 
+  // Hops and cost rise at each sensor, and hops have a limit, so news can't circle a loop forever.
+  claim if result is some(route) {
+    @parent is some(parent)
+      and @news_of(parent) is some(onward)
+      and route.hops == onward.hops + 1
+      and route.hops <= @policy.max_hops
+      and route.cost.units >= onward.cost.units + 100
+  }
+
   parent = try @parent
   onward = try @neighbors.get(parent)?.route
   Route { cost: try @cost_via(parent), hops: onward.hops + 1, parent }
