@@ -26,6 +26,31 @@ test "on perfect links, each reading takes one try for each hop" {
   expect network.sensors.all(sensor => sensor.battery.spent_on(:beacon) == 96)
 }
 
+test "a packet and its reply each get through by their own direction's chance" {
+  var network =
+    Network.new(layout_file.parse("station s\nsensor a 9\nlink a s 80% 50%"), each(0..5))
+  network.run_minute()
+  route = routing.Route { cost: 1, hops: 1, parent: station.id }
+  var replies = 0
+  for taken_at in 0..5000 {
+    parcel = messages.Parcel { reading: Reading { origin: a, taken_at }, hops: 0 }
+    if network.exchange(Packet { from: a, to: station.id, route, parcel }) is not none {
+      replies += 1
+    }
+  }
+
+  // Each range is over four standard deviations to either side.
+  expect 3850 < network.station.arrivals.size < 4150 and 1850 < replies < 2150
+}
+
+test "a link changes in the first minute of its season" {
+  network = forest(
+    "station s; sensor a 9999; set days 2; set reading-every 1; link s a 100%; season cut 2; link s a 0%"
+  )
+  expect network.station.arrivals.keys().map(reading => reading.taken_at).max()
+    == minutes_per_day - 1
+}
+
 test "three good hops beat one bad one" {
   network = forest("{nodes}; set days 5; link s a 95%; link a b 95%; link b c 95%; link s c 30%")
   expect network.parent_of(c) == b
@@ -80,6 +105,22 @@ test "a nearly drained relay is still used if it's the only way" {
   network = forest(weak_relay.replace("days 20", "days 10"))
   expect network.sensor(a).battery.is_at_most(50) and network.parent_of(c) == a
   expect network.station.arrivals.count((reading, _) => reading.origin == c) == 240
+}
+
+test "a nearly drained relay is spared just if the detour beats its surcharge by over the margin" {
+  // By way of a, c's cost is 2, and then 12. By the detour it's one more than the relays on it.
+  (relays, is_spared) = each((3, true), (9, true), (10, false))
+  var lines = "station s; sensor a 100000 20700; sensor b 99999; sensor c 99999; set days 3"
+  lines += "; set beacon-every 5; link s a 100%; link a c 100%; link c b 100%"
+  var last = "b"
+  for i in 1..relays {
+    lines += "; sensor d{i} 99999; link {last} d{i} 100%"
+    last = "d{i}"
+  }
+
+  network = forest("{lines}; link {last} s 100%")
+  expect network.sensor(c).router.switches[0].to?.parent == a
+  expect network.parent_of(c) == if is_spared { b } else { a }
 }
 
 // Once a loses the station, each of the three takes another's stale route for a real one.
