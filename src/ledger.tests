@@ -1,7 +1,10 @@
+import ./battery { Battery }
 import ./forests { Forest }
 import ./layout { Layout }
 import ./layout_file
+import ./messages { Packet, Parcel }
 import ./policy { Policy }
+import ./routing { Route }
 
 fn fates(lines: Str) -> List<Fate> {
   entries(network.run(layout_file.parse(lines.replace(";", "\n")), 1)).map(entry => entry.fate)
@@ -24,6 +27,24 @@ test "a reading that its sender gave up on is still delivered if only the reply 
   forest = network.run(layout_file.parse(text), 1)
   expect forest.sensors[0].queue.losses.size > 10
   expect entries(forest).all(entry => entry.fate is :delivered(_))
+}
+
+test "a reading with two lost copies is listed with the later loss, in either order" {
+  reading = Reading { origin: NodeId(1), taken_at: 1 }
+  (first, second, last_loser) = each((5, 9, 2), (9, 5, 1), (9, 9, 2))
+  expect undelivered_fates([loser(1, first), loser(2, second)]).get(reading)
+      is some(:lost(by, loss))
+    and by == NodeId(last_loser)
+    and loss.at == 9
+}
+
+// A sensor whose last unit of charge went on accepting the first sensor's first reading.
+fn loser(id: Int, now: Int) -> Sensor {
+  var sensor = Sensor.new(NodeId(id), Policy { max_hops: 2 }, Battery.new(1, 1))
+  parcel = Parcel { reading: Reading { origin: NodeId(1), taken_at: 1 }, hops: 1 }
+  route = Route { cost: 9, hops: 2, parent: NodeId(id) }
+  _ = sensor.receive(Packet { from: NodeId(3), to: NodeId(id), route, parcel }, now)
+  sensor
 }
 
 test "in any forest, each reading is listed once, with a fate that the nodes bear out" (

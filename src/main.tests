@@ -109,6 +109,24 @@ test "the tables show a low battery and a learned route, and no season after the
   })
 }
 
+test "the report explains a switch that spares a relay, and the check before it" with scenarios {
+  with_tool(() => {
+    // a runs low just after its last word to c, so c's next packet has a stale cost.
+    input = "set days 2;station s;sensor a 1000 346;sensor b 9999;sensor c 9999;link s a 100%;link a c 100%;link s b 100%;link b c 100%"
+    stdout = run_command("", input: input.replace(";", "\n")).stdout
+    expect stdout.contains("day 2 05:03  a, at cost 11.01, got a packet from c at cost 2.02\n")
+    expect stdout.contains("day 2 05:03  c: a -> b at cost 2.03, down from 12.02\n")
+  })
+}
+
+test "the report explains a switch out of a loop" with scenarios {
+  with_tool(() => {
+    input = "set days 2;station s;sensor a 9999;sensor b 9999;sensor c 9999;link s a 100%;link a b 100%;link b c 100%;link c a 100%;set beacon-every 120;season storm 2;link s a 0%"
+    stdout = run_command("", input: input.replace(";", "\n")).stdout
+    expect stdout.contains("day 2 00:03  c: b -> (none), the route was a loop\n")
+  })
+}
+
 test "a forest with no sensors has an empty report" with scenarios {
   with_tool(() => {
     expect run_command("", input: "station s").stdout

@@ -1,0 +1,44 @@
+import ./forests { Forest }
+
+// Returns the numbers in the first row that has this label, which is 0 if the row is left out.
+fn numbers_in(tables: Str, label: Str) -> List<Int> {
+  row = tables.lines().first_where(line => line.trim().starts_with("{label}  ")) else return [0]
+  row.words().filter_map(word => word.to_int())
+}
+
+test "in any forest, the printed readings and tables agree" (sample: Forest) {
+  forest = network.run(sample.layout(), sample.seed)
+  entries = ledger.entries(forest)
+  tables = text(forest, entries)
+  var listing = ""
+  report.readings(entries, forest.layout, piece => listing.add(piece))
+  lines = listing.lines().filter(line => line.starts_with("day "))
+
+  // Each line begins with a time and a sensor, which no other line has.
+  expect Set.of(lines.map(line => line.cut_text(": ").0)).size == 5 * 3 * 32
+  expect numbers_in(tables, "readings") == [5 * 3 * 32] and lines.size == 5 * 3 * 32
+  for fate in ["delivered", "queued", "lost"] {
+    expect numbers_in(tables, fate) == [lines.count(line => line.contains(": {fate} "))]
+  }
+
+  for cause in ["queue full", "out of tries", "battery drained", "sensor already dead"] {
+    expect numbers_in(tables, cause) == [lines.count(line => line.ends_with(", {cause}"))]
+  }
+
+  for day in 1..=3 {
+    of_day = lines.filter(line => line.starts_with("day {day} "))
+    expect numbers_in(tables, "s{day}") == [
+      day,
+      of_day.size,
+      of_day.count(line => line.contains(": delivered ")),
+      of_day.count(line => line.contains(": queued ")),
+      of_day.count(line => line.contains(": lost ")),
+    ]
+  }
+
+  // A battery's row has its start, each use, and what's left.
+  for index, supply in sample.supplies {
+    row = numbers_in(tables, "n{index + 1}")
+    expect row[0] == supply.charge and row[1..6].sum() == supply.charge
+  }
+}
