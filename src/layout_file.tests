@@ -47,6 +47,21 @@ fn joining(a: Int, b: Int, forward: Percent, back: Percent) -> Link {
   Link { a: NodeId(a), b: NodeId(b), forward, back }
 }
 
+test "the defaults are those in README.md" {
+  plan = parse("station s")
+  expect plan.days == 30
+  expect plan.policy == Policy {
+    margin: 1.5,
+    low_battery: 20,
+    surcharge: 10,
+    reading_every: 60,
+    beacon_every: 30,
+    queue_size: 32,
+    max_tries: 30,
+    max_hops: 0,
+  }
+}
+
 test "a season on day 1 names the start, once" {
   expect parse("station a\nseason winter 1").seasons == [Season { name: "winter", first_day: 1 }]
   expect parse("station a\nseason winter 1\nseason thaw 1") fails Invalid { line: 3, .. }

@@ -134,8 +134,15 @@ test "a forest with no sensors has an empty report" with scenarios {
   })
 }
 
+test "the last column of a route is its link's true cost" with scenarios {
+  with_tool(() => {
+    expect run_command("lossy --summary").stdout.ends_with(" 4.00\n")
+  })
+}
+
 test "the seed decides the run" with scenarios {
   with_tool(() => {
+    expect run_command("lossy") == run_command("lossy --seed 1")
     expect run_command("lossy --seed 7") == run_command("lossy --seed 7")
     expect run_command("lossy --seed 7").stdout != run_command("lossy --seed 8").stdout
   })

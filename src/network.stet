@@ -80,7 +80,7 @@ spec fn Network.has_taken(self, index: Int, taken_at: Minute) -> Bool {
 pub fn run(layout: Layout, seed: Int) -> Network {
   claim terminates
   claim result.layout == layout
-    and result.now == layout.end()
+    and result.now == layout.days * 24 * 60
     and result.sensors.size == layout.sites.size
 
   var network = Network.new(layout, seed)

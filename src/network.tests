@@ -43,6 +43,16 @@ test "a packet and its reply each get through by their own direction's chance" {
   expect 3850 < network.station.arrivals.size < 4150 and 1850 < replies < 2150
 }
 
+test "a question reaches the station and the sensors in range, and each answers" {
+  var network =
+    Network.new(layout_file.parse("{nodes}; link s a 100%; link a b 100%".replace(";", "\n")), 1)
+  for _ in 0..10 { network.run_minute() }
+  network.spread(Broadcast { from: a, route: none, is_question: true })
+  expect network.station.broadcast(10) is not none
+  network.run_minute()
+  expect network.sensors.map(sensor => sensor.battery.spent_on(:route_check)) == [0, 1, 0]
+}
+
 test "a link changes in the first minute of its season" {
   network = forest(
     "station s; sensor a 9999; set days 2; set reading-every 1; link s a 100%; season cut 2; link s a 0%"

@@ -22,6 +22,11 @@ pub type Queue {
 }
   claim @parcels.size <= @capacity
   claim every pub method { @has_had_all_of(old self) }
+  claim every pub method except [pass_on_first] {
+    every reading: Reading {
+      if (old self).accounts_for(reading) { @accounts_for(reading) }
+    }
+  }
 
 pub fn Queue.new(capacity: Count) -> Queue { Queue { capacity } }
 
@@ -67,6 +72,12 @@ pub fn Queue.log_loss(edit self, reading: Reading, cause: Cause, now: Minute) {
 // Drops the first parcel, which the parent has accepted.
 pub fn Queue.pass_on_first(edit self) {
   require not @parcels.is_empty()
+  claim @parcels.items() == (old @parcels).items()[1..] and @misses == 0
+  claim every reading: Reading {
+    if (old self).accounts_for(reading) and reading != old @parcels[0].reading {
+      @accounts_for(reading)
+    }
+  }
 
   @passed_on = proof_only(@passed_on + [@parcels[0]])
   @remove_first()
@@ -82,6 +93,13 @@ fn Queue.remove_first(edit self) -> ignorable Parcel {
 // Counts an unanswered try, and gives the first parcel up if that was its last.
 pub fn Queue.record_miss(edit self, max_tries: Count, now: Minute) {
   require not @parcels.is_empty()
+  claim if old @misses + 1 < max_tries {
+    @misses == old @misses + 1 and @losses == old @losses
+  } else {
+    @misses == 0
+      and @losses
+        == old @losses + [Loss { reading: old @parcels[0].reading, at: now, cause: :out_of_tries }]
+  }
 
   @misses += 1
   if @misses < max_tries { return }
@@ -93,6 +111,9 @@ pub fn Queue.record_miss(edit self, max_tries: Count, now: Minute) {
 pub fn Queue.record_refusal(edit self) { @misses = 0 }
 
 pub fn Queue.lose_all(edit self, cause: Cause, now: Minute) {
+  claim @losses.size == old @losses.size + old @parcels.size
+  claim every at, loss in old @losses { @losses[at] == loss }
+
   @losses.append(@parcels.map(parcel => Loss { reading: parcel.reading, at: now, cause }))
   @parcels.clear()
   @misses = 0

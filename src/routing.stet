@@ -79,6 +79,11 @@ pub spec fn Router.has_links_of(self, before: Router) -> Bool {
   every id: NodeId { @link_to(id) == before.link_to(id) }
 }
 
+// Any switch since `before` was logged at this time.
+pub spec fn Router.has_dated_switches(self, before: Router, now: Minute) -> Bool {
+  every at in before.switches.size..@switches.size { @switches[at].at == now }
+}
+
 // Since `before`, the news of this node has become this route, and no other news has changed.
 pub spec fn Router.has_heard(self, before: Router, from: NodeId, route: Route?) -> Bool {
   every id: NodeId {
@@ -156,6 +161,7 @@ spec fn Router.bears_out(self, switch: Switch) -> Bool {
 // Takes in a neighbor's latest advertisement.
 pub fn Router.hear(edit self, from: NodeId, route: Route?, now: Minute) {
   claim @has_heard(old self, from, route) and @has_links_of(old self)
+  claim @has_dated_switches(old self, now)
 
   @neighbors.get_or_insert(from, Neighbor { link: Estimate.new(), route: none }).route = route
   @choose_parent(now)
@@ -164,6 +170,7 @@ pub fn Router.hear(edit self, from: NodeId, route: Route?, now: Minute) {
 // Takes in the outcome of one try on the link to a neighbor that has been heard before.
 pub fn Router.record_try(edit self, to: NodeId, is_answered: Bool, now: Minute) {
   claim @has_tried(old self, to, is_answered) and @has_news_of(old self)
+  claim @has_dated_switches(old self, now)
 
   // An answer from the parent is never a reason to leave it.
   claim if is_answered and (old self).is_settled() and old @parent == to { @parent == to }
@@ -176,6 +183,7 @@ pub fn Router.record_try(edit self, to: NodeId, is_answered: Bool, now: Minute) 
 // Counts a beacon as one try on every link, answered by the neighbors that echoed it.
 pub fn Router.record_beacon(edit self, echoed_by: [NodeId], now: Minute) {
   claim @has_scored_beacon(old self, echoed_by) and @has_news_of(old self)
+  claim @has_dated_switches(old self, now)
 
   for id, edit neighbor in @neighbors { neighbor.link.record(echoed_by.has(id)) }
   @choose_parent(now)

@@ -76,6 +76,9 @@ pub type Sensor {
   }
   claim every pub method { @paused_until >= old @paused_until }
 
+  // A wait only follows the sensor's own question, or a refusal.
+  claim every pub method except [broadcast, finish_try] { @paused_until == old @paused_until }
+
   // Only a packet starts a route check, and only a broadcast settles an answer that's owed.
   claim every pub method except [receive] {
     @checks == old @checks and (old @owes_question or not @owes_question)
@@ -155,6 +158,7 @@ pub fn Sensor.broadcast(edit self, now: Minute) -> Broadcast? {
   }
 
   // A beacon counts as a try on every link, and its echoes are used just once.
+  claim @router.has_dated_switches(old @router, now)
   claim @router.has_news_of(old @router)
   claim if result?.beacon is some(echoes) {
     @router.has_scored_beacon(old @router, old @echoed_by)
@@ -169,7 +173,9 @@ pub fn Sensor.broadcast(edit self, now: Minute) -> Broadcast? {
   claim if old @owes_question and not (old @battery).is_drained() { result?.is_question == true }
   claim if old @owes_answer and not (old @battery).is_drained() { result is not none }
   claim if result is not none { not @owes_question and not @owes_answer }
-  claim @paused_until <= max(old @paused_until, now + 2)
+  claim @paused_until
+    == if result?.is_question == true { max(old @paused_until, now + 2) } else { old @paused_until }
+  claim if result is some(sent) { sent.is_question == old @owes_question }
   claim if old @owes_question and not @owes_question {
     result?.is_question == true and @paused_until >= now + 2
   }
@@ -193,6 +199,7 @@ fn Sensor.end_beacon_period(edit self, now: Minute) -> List<NodeId> {
 }
 
 pub fn Sensor.hear(edit self, broadcast: Broadcast, now: Minute) {
+  claim @router.has_dated_switches(old @router, now)
   claim @router.has_links_of(old @router)
   claim if not @battery.is_drained() {
     @router.has_heard(old @router, broadcast.from, broadcast.route)
@@ -201,6 +208,13 @@ pub fn Sensor.hear(edit self, broadcast: Broadcast, now: Minute) {
   claim if broadcast.is_question and not @battery.is_drained() { @owes_answer }
 
   // A link counts as working only if the neighbor's beacon says that it heard this sensor's.
+  claim @heard
+    == if not @battery.is_drained() and broadcast.beacon is not none {
+      old @heard + [broadcast.from]
+    } else {
+      old @heard
+    }
+
   claim @echoed_by
     == if not @battery.is_drained() and broadcast.beacon?.has(@router.id) == true {
       old @echoed_by + [broadcast.from]
@@ -264,7 +278,11 @@ pub fn Sensor.finish_try(edit self, reply: Reply?, now: Minute) {
   require not @queue.parcels.is_empty()
   claim @has_paid(old self, :data_try, now)
 
+  claim @paused_until
+    == if reply?.is_accepted == false { max(old @paused_until, now + 1) } else { old @paused_until }
+
   // The try counts on the parent's link, and a reply brings the parent's latest route.
+  claim @router.has_dated_switches(old @router, now)
   claim old @router.parent is some(to)
     and @router.has_tried(old @router, to, reply is not none)
     and if reply is some(answer) {
@@ -333,10 +351,25 @@ pub fn Sensor.receive(edit self, packet: Packet, now: Minute) -> Reply? {
         or old @last_accepted.get(packet.from) == packet.parcel)
   }
 
+  // A sender's repeat isn't queued twice, whoever else has sent something in between.
+  claim if old @last_accepted.get(packet.from) == packet.parcel {
+    @queue.parcels.size <= old @queue.parcels.size
+  }
+
+  claim every sender: NodeId {
+    @last_accepted.get(sender)
+      == if sender == packet.from and result?.is_accepted == true {
+        packet.parcel
+      } else {
+        old @last_accepted.get(sender)
+      }
+  }
+
   // A packet is refused only for want of room.
   claim if result?.is_accepted == false { old @queue.parcels.size == @router.policy.queue_size }
 
   // Data carries costs both ways: the sensor learns the sender's route, and replies with its own.
+  claim @router.has_dated_switches(old @router, now)
   claim @router.has_links_of(old @router)
   claim if result is some(reply) {
     @router.has_heard(old @router, packet.from, packet.route)
