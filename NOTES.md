@@ -3,6 +3,7 @@
 ## Open questions about the spec
 - **When does a parent stop "working"?** Here, when a run of tries goes unanswered that's ten times the link's learned cost (at least 20 tries, at most 200), or it advertises no route, or its route comes back through the sensor or would have more than `max-hops` hops. A sensor leaves such a parent whatever the margin.
 - **Is a sender of equal cost "supposedly cheaper"?** Here it is. Every hop costs at least one try, so a tie is also stale news. Any sender is cheaper than a sensor that has no route.
+- **Is a sensor's own parent "supposedly cheaper", whatever its packet says?** Here it isn't: the packet's cost is compared with the sensor's as it was on arrival. So a dearer packet from the parent starts no check. The sensor learns of the loop from that packet, leaves the parent at once, and may forward by another.
 - **Does the margin outrank sparing a relay?** Here it does. A nearly drained relay adds a surcharge to its cost, so a margin above that surcharge can keep its children on it.
 
 ## Rules that must always hold
@@ -20,8 +21,10 @@
 - The nth sensor first reads and beacons n minutes in, wrapped to the period, so that traffic is spread out.
 - A link is unusable until it has worked in both directions. Its estimate follows roughly the last 64 tries, so an idle link's recovery takes a day or two to show.
 - Of equally cheap new parents, a sensor takes the one that it heard first.
+- Packets that arrive before a route check's question has been asked share that check, and only the first is listed.
+- A relay that spends its last unit of charge on accepting a packet loses that reading with the rest of its queue.
 - A relay with a full queue refuses a packet, and its sender tries again in the next minute. So "queue full" only ever loses a sensor's own new reading.
-- A lost reply can leave two copies of a reading. It's delivered if either arrives, else queued if either is held, and else lost with the last copy.
+- A lost reply can leave two copies of a reading. It's delivered if either arrives, else queued if either is held, and else lost with the last copy. If two sensors hold it, or lost it in the same minute, the report names the later one in the layout.
 - The readings that a dead sensor would have taken are listed as lost.
 - A reading counts toward the season that it was due in. A season that begins after the last day is ignored, and the time before the first one is called "start".
 - Whole numbers in a layout go up to a billion, and the margin and surcharge up to a million.

@@ -47,14 +47,32 @@ The nodes' rules are in src/sensor.stet, src/routing.stet, src/link.stet and src
 
 ## How sure it is
 
-**Proved,** for one sensor and any messages that it could get:
-- It leaves a working parent only for an improvement greater than the margin, by its own estimates, and it logs every change of parent.
-- If any neighbor would work as a parent, it has a working one, and none beats that by more than the margin.
-- After a packet from a supposedly cheaper node, it offers no data until it has asked for routes and waited two minutes.
-- A reading that it takes or holds stays queued or is logged as lost, unless the parent replied that it accepted that reading.
-- The cost that it advertises includes the surcharge exactly when it's nearly drained.
-- Each broadcast, try and reply takes one unit of charge, and a drained sensor sends nothing.
+**Proved for one sensor,** whatever messages it gets. Costs here are its own estimates.
+- It leaves a working parent only for an improvement greater than the margin. If any neighbor would work as a parent, it has a working one, and none beats that by more than the margin.
+- A new parent is the cheapest, and of equally cheap ones, the first that was heard.
+- Each change of parent is logged with its time and cost, and a reason that's true of what the sensor knew. "The route was a loop" also covers one that's longer than `max-hops`.
+- A link is down until a try is answered. It goes down again after a run of misses that's ten times its cost at the last answer, to within one, and from 20 to 200.
+- While it has charge, it learns the route in every broadcast, packet and reply that it gets.
+- The route in every broadcast, packet and reply that it sends has the surcharge exactly when it was nearly drained before sending. That route has one more hop than its parent's last news, costs at least one try more, and is within `max-hops`.
+- A packet from a supposedly cheaper node starts a logged route check, or joins one whose question is still to be asked. The sensor then offers no data until it has asked for routes and waited two minutes. It goes on after that even if no answer came. A node with charge that hears a question answers at its next turn.
+- The reason that it logs for losing a reading is true: its queue was full, the tries ran out, its battery drained just then, or it was already dead.
+- It accepts a packet only if it has queued that copy, now or earlier, and refuses one only if its queue is full.
+- Each broadcast, try and reply takes one unit of charge and is booked to its use. Nothing else takes any, and a drained sensor sends nothing.
 
-**Checked on every run:** each reading that was due is at the station, in a queue or in a log of losses. If one weren't, the command would stop with an error.
+**Proved for the whole forest,** whatever the radio loses:
+- Each reading that was due is at the station, in a queue or in a log of losses, even after lost replies, repeats and loops.
+- The ledger that the report is written from has each of those readings once, and no others. A reading is delivered if a copy arrived, else queued at a sensor that holds it, and else lost with its latest loss.
+- In its turn, a sensor puts on the air only what its rules offer, and pays for each try. The simulation reaches the end of the last day without looping forever.
 
-**Only tested:** that the estimates approach the true costs, that routes take within 20% of the fewest possible tries on random grids, that loops end, that nearly drained relays are spared, that the simulation carries messages faithfully and repeats for a seed, and the reading of layouts and writing of reports.
+The proofs are about runs that finish: they don't rule out running out of memory, or a failed run-time check. They begin with a layout that has been read, and stop at the ledger and the sensors' logs.
+
+**Checked by the compiler:** nothing uses the clock or real randomness, and only src/main.stet does input and output, so a layout and a seed decide the report.
+
+**Checked at run time:** that arithmetic doesn't overflow, that indexes are in range, and that a sensor only finishes a try when it has a reading and a parent.
+
+**Only tested:**
+- That the estimates approach the true costs, and that routes take within 20% of the fewest possible tries on random grids.
+- That loops end. This is tried on rings of 3 to 21 sensors that are cut off, and on generated forests of five whose links stop changing.
+- That the surcharge makes a forest's traffic go around a nearly drained relay, and that the relay is still used if it's the only way.
+- That the radio carries each message to the right nodes, by the layout's chances and seasons.
+- The reading of layouts, and the report's wording and tables.
