@@ -101,6 +101,16 @@ test "a poor link that still works is seldom taken for a dead one" {
   expect network.sensor(a).router.switches.count(switch => switch.reason is :link_down) <= 2
 }
 
+test "a relay whose link is cut holds its readings, though its last beacon was echoed" {
+  // b finds the cut with a's reading, a minute before it counts c's echo from before the cut.
+  network = forest(
+    "{nodes}; set days 2; link s c 100%; link c b 100%; link b a 100%; season cut 2; link c b 0%"
+  )
+  expect network.sensor(b).router.switches.map(switch => switch.reason)
+    == [:found_route, :link_down]
+  expect network.sensors.all(sensor => sensor.queue.losses == [])
+}
+
 // c's cheapest way is through a, whose battery can't last 20 days of relaying.
 const weak_relay = "station s; sensor a 3500 2000; sensor b 99999; sensor c 99999; set days 20; set low-battery 50%; link s a 100%; link a c 100%"
 
