@@ -276,6 +276,31 @@ test "in any forest, no data leaves a sensor for two minutes after a check begin
   }
 }
 
+// Says whether a packet and its reply could get through between a sensor and another node.
+fn Network.can_reach(self, from: NodeId, to: NodeId) -> Bool {
+  @radio.true_cost(from, to) is not none
+    and (to == station.id or not @sensor(to).battery.is_drained())
+}
+
+test "in any forest, a parent that was found dead isn't taken back until it works again" (
+  sample: Forest,
+) {
+  var network = Network.new(sample.layout(), sample.seed), found_dead = Set<(NodeId, NodeId)>()
+  while network.now < network.layout.end() {
+    logged = network.sensors.map(sensor => sensor.router.switches.size)
+    network.run_minute()
+    for index, sensor in network.sensors {
+      id = sensor.router.id
+      for switch in sensor.router.switches[logged[index]..] {
+        if switch.to is some(choice) { expect not found_dead.has((id, choice.parent)) }
+        if switch.reason is :link_down and switch.from is some(left) { found_dead.add((id, left)) }
+      }
+    }
+
+    found_dead.retain(((from, to)) => not network.can_reach(from, to))
+  }
+}
+
 test "in any forest, the reported switches join up and respect the margin" (sample: Forest) {
   network = run(sample.layout(), sample.seed)
   for sensor in network.sensors {
