@@ -20,6 +20,7 @@
 - Time moves in minutes from day 1 00:00. In each, the station and then the sensors take turns in the layout's order, so transmissions never collide. A sensor makes as many tries as it needs in its turn.
 - The nth sensor first reads and beacons n minutes in, wrapped to the period, so that traffic is spread out.
 - A link is unusable until it has worked in both directions. Its estimate follows roughly the last 64 tries, so an idle link's recovery takes a day or two to show.
+- A beacon counts as a try when the next one is sent. If the link's latest data try in between went unanswered, an echo doesn't end that run of misses. So a link that was found dead only comes back by a beacon that's sent afterward.
 - Of equally cheap new parents, a sensor takes the one that it heard first.
 - Packets that arrive before a route check's question has been asked share that check, and only the first is listed.
 - A relay that spends its last unit of charge on accepting a packet loses that reading with the rest of its queue.

@@ -23,6 +23,9 @@ pub type Estimate {
   tries: Weight,
   answers: Weight,
   pub readonly patience: Patience,  // How many more misses in a row take the link down.
+
+  // The latest try went unanswered, and it came after the beacon that's still to be counted.
+  pub readonly has_fresh_miss: Bool = false,
 }
   claim @answers <= @tries
   claim if @patience > 0 { @answers > 0 }
@@ -46,15 +49,27 @@ pub spec fn Estimate.follows(self, before: Estimate, is_answered: Bool) -> Bool 
   }
 }
 
+// Says that this estimate is what `before` may become by a beacon. That's like any try, except that
+// an echo doesn't undo the misses that came after its beacon.
+pub spec fn Estimate.follows_beacon(self, before: Estimate, is_echoed: Bool) -> Bool {
+  not @has_fresh_miss
+    and if is_echoed and before.has_fresh_miss {
+      @patience == before.patience
+    } else {
+      @follows(before, is_echoed)
+    }
+}
+
 // A try is a round trip, so it counts as answered only if the link worked in both directions.
 pub fn Estimate.record(edit self, is_answered: Bool) {
-  claim @follows(old self, is_answered)
+  claim @follows(old self, is_answered) and @has_fresh_miss == not is_answered
 
   // An answer never makes a link look dearer, and a miss never makes it look cheaper.
   claim if (old self).cost() is some(was) and @cost() is some(cost) {
     if is_answered { cost <= was } else { cost >= was }
   }
 
+  @has_fresh_miss = not is_answered
   @tries = faded(@tries) + one_try
   @answers = faded(@answers)
   if is_answered {
@@ -63,6 +78,17 @@ pub fn Estimate.record(edit self, is_answered: Bool) {
   } else if @patience > 0 {
     @patience -= 1
   }
+}
+
+// Counts the last beacon as a try, now that its period is over. If the link has failed since the
+// beacon was sent, its echo still counts toward the cost, but doesn't show that the link works now.
+pub fn Estimate.record_beacon(edit self, is_echoed: Bool) {
+  claim @follows_beacon(old self, is_echoed)
+
+  (patience, is_old_news) = (@patience, is_echoed and @has_fresh_miss)
+  @record(is_echoed)
+  if is_old_news { @patience = patience }
+  @has_fresh_miss = false
 }
 
 fn faded(weight: Weight) -> Weight { weight - weight / memory }

@@ -35,6 +35,17 @@ test "a link is down after a run of misses that suits its cost, and up again aft
   expect estimate.cost() is not none
 }
 
+test "an echo doesn't undo the misses that came after its beacon, and the next echo does" {
+  (misses, is_echoed, patience) = each((1, true, 19), (1, false, 18), (20, true, 0))
+  var estimate = Estimate.new()
+  estimate.train(1)
+  for _ in 0..misses { estimate.record(false) }
+  estimate.record_beacon(is_echoed)
+  expect estimate.patience == patience
+  estimate.record_beacon(true)
+  expect estimate.patience == 20
+}
+
 test "on a random link, the estimate averages within 5% of the true cost" {
   percent = each(30, 50, 70, 90)
   var rng = random.new(percent), estimate = Estimate.new(), costs = List<Cost>()

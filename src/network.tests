@@ -276,16 +276,27 @@ test "in any forest, no data leaves a sensor for two minutes after a check begin
   }
 }
 
-// Says whether a packet and its reply could get through between a sensor and another node.
-fn Network.can_reach(self, from: NodeId, to: NodeId) -> Bool {
-  @radio.true_cost(from, to) is not none
-    and (to == station.id or not @sensor(to).battery.is_drained())
+// Says whether a transmission could get from one node to another, as things stand.
+fn Network.is_open(self, from: NodeId, to: NodeId) -> Bool {
+  var chance = 0
+  for season in @layout.seasons[..@seasons_begun] {
+    for link in season.links {
+      if (link.a, link.b) == (from, to) { chance = link.forward }
+      if (link.b, link.a) == (from, to) { chance = link.back }
+    }
+  }
+
+  chance > 0 and (from == station.id or not @sensor(from).battery.is_drained())
 }
 
 test "in any forest, a parent that was found dead isn't taken back until it works again" (
   sample: Forest,
 ) {
-  var network = Network.new(sample.layout(), sample.seed), found_dead = Set<(NodeId, NodeId)>()
+  var network = Network.new(sample.layout(), sample.seed)
+
+  // Each link that was found dead, and whether a beacon could have gone out on it since. It works
+  // again once an echo could come back, even if a new season has closed the way out by then.
+  var found_dead = Map<(NodeId, NodeId), Bool>()
   while network.now < network.layout.end() {
     logged = network.sensors.map(sensor => sensor.router.switches.size)
     network.run_minute()
@@ -293,11 +304,14 @@ test "in any forest, a parent that was found dead isn't taken back until it work
       id = sensor.router.id
       for switch in sensor.router.switches[logged[index]..] {
         if switch.to is some(choice) { expect not found_dead.has((id, choice.parent)) }
-        if switch.reason is :link_down and switch.from is some(left) { found_dead.add((id, left)) }
+        if switch.reason is :link_down and switch.from is some(left) {
+          found_dead[(id, left)] = false
+        }
       }
     }
 
-    found_dead.retain(((from, to)) => not network.can_reach(from, to))
+    for (from, to), edit is_out in found_dead { is_out = is_out or network.is_open(from, to) }
+    found_dead.retain(((from, to), is_out) => not (is_out and network.is_open(to, from)))
   }
 }
 

@@ -94,12 +94,15 @@ pub spec fn Router.has_heard(self, before: Router, from: NodeId, route: Route?) 
 // Since `before`, the link to this node has had one try, and no other link has had any.
 pub spec fn Router.has_tried(self, before: Router, to: NodeId, is_answered: Bool) -> Bool {
   @link_to(to).follows(before.link_to(to), is_answered)
+    and @link_to(to).has_fresh_miss == not is_answered
     and every id: NodeId { id == to or @link_to(id) == before.link_to(id) }
 }
 
-// Since `before`, every link has had one try, which just these nodes answered.
+// Since `before`, every link has had one beacon, which just these nodes echoed.
 pub spec fn Router.has_scored_beacon(self, before: Router, echoed_by: [NodeId]) -> Bool {
-  every id, _ in @neighbors { @link_to(id).follows(before.link_to(id), echoed_by.has(id)) }
+  every id, _ in @neighbors {
+    @link_to(id).follows_beacon(before.link_to(id), echoed_by.has(id))
+  }
 }
 
 // The cost of reaching the station through a neighbor, in hundredths, or none if that neighbor
@@ -185,7 +188,7 @@ pub fn Router.record_beacon(edit self, echoed_by: [NodeId], now: Minute) {
   claim @has_scored_beacon(old self, echoed_by) and @has_news_of(old self)
   claim @has_dated_switches(old self, now)
 
-  for id, edit neighbor in @neighbors { neighbor.link.record(echoed_by.has(id)) }
+  for id, edit neighbor in @neighbors { neighbor.link.record_beacon(echoed_by.has(id)) }
   @choose_parent(now)
 }
 
