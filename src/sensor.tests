@@ -198,6 +198,20 @@ test "a packet from the parent shows a loop by the route that it carries" {
   expect sensor.router.switches.last()?.reason == :loop_found and sensor.next_packet(10) is none
 }
 
+test "a packet from the parent waits for a route check, though it claims a higher cost" {
+  var sensor = routed_sensor()
+  other = NodeId(4)
+  sensor.hear(Broadcast { from: other, route: costing(9), beacon: [me] }, 0)
+  _ = sensor.broadcast(1)
+
+  // The only way on is dearer than the way that the packet came, and may be just as stale.
+  _ = sensor.receive(Packet { ..from_child(0, cost: 4), from: parent }, 10)
+  expect sensor.router.parent == other
+  expect sensor.next_packet(10) is none and sensor.checks.size == 1
+  expect sensor.broadcast(10)?.is_question == true
+  expect sensor.next_packet(12)?.to == other
+}
+
 test "a reply brings the parent's new cost" {
   var sensor = routed_sensor()
   sensor.take_reading(0)
