@@ -390,6 +390,14 @@ pub fn Sensor.receive(edit self, packet: Packet, now: Minute) -> Reply? {
     }
   }
 
+  // A packet only goes on unchecked if it's going downhill: the route that it would leave by is
+  // cheaper than the one that it came with, and isn't one that it has just made the sensor take.
+  claim if result is not none and not @owes_question {
+    @router.route() is some(onward)
+      and onward.cost < packet.route.cost
+      and (packet.route.parent != @router.id or @router.parent == old @router.parent)
+  }
+
   // Each check is logged once, with the two costs that set it off.
   claim @checks
     == if @owes_question and not old @owes_question {
