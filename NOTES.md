@@ -3,7 +3,7 @@
 ## Open questions about the spec
 - **When does a parent stop "working"?** Here, when a run of tries goes unanswered that's ten times the link's learned cost (at least 20 tries, at most 200), or it advertises no route, or its route comes back through the sensor or would have more than `max-hops` hops. A sensor leaves such a parent whatever the margin.
 - **Is a sender of equal cost "supposedly cheaper"?** Here it is. Every hop costs at least one try, so a tie is also stale news. Any sender is cheaper than a sensor that has no route.
-- **Is a sensor's own parent "supposedly cheaper", whatever its packet says?** Here it isn't: the packet's cost is compared with the sensor's as it was on arrival. So a dearer packet from the parent starts no check. The sensor learns of the loop from that packet, leaves the parent at once, and may forward by another.
+- **Is a sensor's own parent "supposedly cheaper", whatever its packet says?** Here it is, so a packet from the parent always starts a check. Any other sender is judged by the cost in its packet, and not by what it advertised earlier.
 - **Does the margin outrank sparing a relay?** Here it does. A nearly drained relay adds a surcharge to its cost, so a margin above that surcharge can keep its children on it.
 
 ## Rules that must always hold

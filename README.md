@@ -38,7 +38,7 @@ Declare a node before you link it, and list the seasons in order. A link stays a
 
 - **It learns its links.** A try counts only if the packet and its reply both get through. Beacons echo the beacons that their sender heard, so links that carry no data are measured too.
 - **It picks the cheapest parent,** and leaves a working one only for an improvement greater than the margin.
-- **It checks its route** when a packet comes from a node that claims a cost no higher than its own. It holds all data, asks its neighbors for their routes, and goes on two minutes later.
+- **It checks its route** when a packet comes from its own parent, or from a node that claims a cost no higher than its own. It holds all data, asks its neighbors for their routes, and goes on two minutes later.
 - **It holds readings** while it has no route, or its parent's queue is full.
 
 A reading ends up delivered, queued, or lost because a queue was full, it ran out of tries, the battery holding it drained, or its sensor was already dead.
@@ -51,10 +51,10 @@ The nodes' rules are in src/sensor.stet, src/routing.stet, src/link.stet and src
 - It leaves a working parent only for an improvement greater than the margin. If any neighbor would work as a parent, it has a working one, and none beats that by more than the margin.
 - A new parent is the cheapest, and of equally cheap ones, the first that was heard.
 - Each change of parent is logged with its time and cost, and a reason that's true of what the sensor knew. "The route was a loop" also covers one that's longer than `max-hops`.
-- A link is down until a try is answered. It goes down again after a run of misses that's ten times its cost at the last answer, to within one, and from 20 to 200.
+- A link is down until a try is answered. It goes down again after a run of misses that's ten times its cost at the last answer, to within one, and from 20 to 200. An echo doesn't end a run of misses that came after its beacon.
 - While it has charge, it learns the route in every broadcast, packet and reply that it gets.
 - The route in every broadcast, packet and reply that it sends has the surcharge exactly when it was nearly drained before sending. That route has one more hop than its parent's last news, costs at least one try more, and is within `max-hops`.
-- A packet from a supposedly cheaper node starts a logged route check, or joins one whose question is still to be asked. The sensor then offers no data until it has asked for routes and waited two minutes. It goes on after that even if no answer came. A sensor with charge that hears a question owes an answer until it has broadcast one.
+- A packet from a supposedly cheaper node starts a logged route check, or joins one whose question is still to be asked. The sensor then offers no data until it has asked for routes and waited two minutes. It goes on after that even if no answer came. Any other packet leaves the sensor with a route that's cheaper than the cost in the packet. A sensor with charge that hears a question owes an answer until it has broadcast one.
 - The reason that it logs for losing a reading is true: its queue was full, the tries ran out, its battery drained just then, or it was already dead.
 - It accepts a packet only if it has queued that copy, now or earlier, and refuses one only if its queue is full.
 - Each broadcast, try and reply takes one unit of charge and is booked to its use. Nothing else takes any, and a drained sensor sends nothing.

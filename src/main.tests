@@ -127,6 +127,16 @@ test "the report explains a switch out of a loop" with scenarios {
   })
 }
 
+test "the report explains a check that a dearer packet from the parent began" with scenarios {
+  with_tool(() => {
+    input = "set days 3;set beacon-every 120;station s;sensor a 515;sensor b 363;sensor c 9999;link s b 100%;link b a 100%;link s c 100%;link c a 100%;season storm 3;link s a 100%;link s b 0%;link s c 0%"
+    stdout = run_command("", input: input.replace(";", "\n")).stdout
+    expect stdout.contains(
+      "day 3 00:03  a, at cost 2.07, got a packet from its parent c at cost 3.09\n"
+    )
+  })
+}
+
 test "a forest with no sensors has an empty report" with scenarios {
   with_tool(() => {
     expect run_command("", input: "station s").stdout

@@ -46,7 +46,8 @@ pub fn checks<E>(forest: Network, print: fn(Str) fails E) {
     name = forest.layout.name(sensor.router.id)
     for check in sensor.checks {
       own: Text = if check.own_cost is some(cost) { "at cost {cost}" } else { "with no route" }
-      sender = forest.layout.name(check.sender)
+      role = if check.was_parent { "its parent " } else { "" }
+      sender = "{role}{forest.layout.name(check.sender)}"
       lines.push(
         (check.at, "{name}, {own}, got a packet from {sender} at cost {check.sender_cost}")
       )

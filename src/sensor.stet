@@ -13,7 +13,7 @@ const refusal_wait_minutes = 1
 const answer_wait_minutes = 2
 
 // A packet that set off a route check. `own_cost` is none if the sensor had no route.
-pub data Check { at: Minute, sender: NodeId, sender_cost: Cost, own_cost: Cost? }
+pub data Check { at: Minute, sender: NodeId, sender_cost: Cost, own_cost: Cost?, was_parent: Bool }
 
 pub type Sensor {
   pub readonly router: Router,
@@ -383,7 +383,9 @@ pub fn Sensor.receive(edit self, packet: Packet, now: Minute) -> Reply? {
 
   // A packet from a supposedly cheaper node starts a route check, and no other packet does.
   claim if result is not none {
-    if (old self).route() is some(own) and own.cost < packet.route.cost {
+    if (old self).route() is some(own)
+        and own.cost < packet.route.cost
+        and own.parent != packet.from {
       @owes_question == old @owes_question
     } else {
       @owes_question
@@ -401,9 +403,15 @@ pub fn Sensor.receive(edit self, packet: Packet, now: Minute) -> Reply? {
   // Each check is logged once, with the two costs that set it off.
   claim @checks
     == if @owes_question and not old @owes_question {
-      own_cost = (old self).route()?.cost
-      old @checks
-        + [Check { at: now, sender: packet.from, sender_cost: packet.route.cost, own_cost }]
+      old @checks + [
+        Check {
+          at: now,
+          sender: packet.from,
+          sender_cost: packet.route.cost,
+          own_cost: (old self).route()?.cost,
+          was_parent: old @router.parent == packet.from,
+        },
+      ]
     } else {
       old @checks
     }
@@ -418,13 +426,20 @@ pub fn Sensor.receive(edit self, packet: Packet, now: Minute) -> Reply? {
 }
 
 // Costs fall at every hop toward the station. If they don't, someone's news is stale, and the
-// packet may be in a loop.
+// packet may be in a loop. The parent is supposed to be cheaper, whatever its packet says.
 fn Sensor.check_sender(edit self, packet: Packet, now: Minute) {
   own_cost = @route()?.cost
-  is_downhill = own_cost is some(cost) and cost < packet.route.cost
+  was_parent = @router.parent == packet.from
+  is_downhill = not was_parent and own_cost is some(cost) and cost < packet.route.cost
   if is_downhill or @owes_question { return }
   @owes_question = true
-  @checks.push(Check { at: now, sender: packet.from, sender_cost: packet.route.cost, own_cost })
+  @checks.push(Check {
+    at: now,
+    sender: packet.from,
+    sender_cost: packet.route.cost,
+    own_cost,
+    was_parent,
+  })
 }
 
 fn Sensor.pause_until(edit self, end: Minute) { @paused_until = max(@paused_until, end) }

@@ -143,7 +143,8 @@ test "a packet from a node that's no dearer waits for a route check" {
     expect sensor.receive(from_child(0, cost: cost), 10)?.is_accepted == true
   }
 
-  expect sensor.checks == [Check { at: 10, sender: child, sender_cost: cost, own_cost: 3 }]
+  expect sensor.checks
+    == [Check { at: 10, sender: child, sender_cost: cost, own_cost: 3, was_parent: false }]
   expect sensor.next_packet(20) is none
   expect sensor.broadcast(20) == Broadcast { from: me, route: sensor.route(), is_question: true }
   expect sensor.next_packet(21) is none and sensor.broadcast(21) is none
