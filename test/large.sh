@@ -31,3 +31,14 @@ season thaw 199
 link s a 100%
 LAYOUT
 expect_count delivered $((200 * 1440))
+
+# One stand of 600 sensors that all hear each other. It takes about 5 seconds of CPU time.
+awk 'BEGIN {
+  print "set days 1\nstation n0"
+  for (i = 1; i <= 600; i++) {
+    print "sensor n" i " 1000000"
+    for (j = 0; j < i; j++) print "link n" i " n" j " 90%"
+  }
+}' > stand
+(ulimit -t 40; "$PROGRAM" stand > out) || { echo "the dense stand failed, or took too long"; exit 1; }
+expect_count 'delivered|queued|lost' $((600 * 24))
