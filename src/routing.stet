@@ -166,6 +166,9 @@ pub fn Router.hear(edit self, from: NodeId, route: Route?, now: Minute) {
   claim @has_heard(old self, from, route) and @has_links_of(old self)
   claim @has_dated_switches(old self, now)
 
+  // A sensor hears from every neighbor in each period, so it can't look through them all each time.
+  claim if old @parent != from and @parent == old @parent { Router.cheapest never called }
+
   @neighbors.get_or_insert(from, Neighbor { link: Estimate.new(), route: none }).route = route
   @choose_parent(now)
 }
