@@ -6,7 +6,7 @@ Simulates soil moisture sensors that pass their readings to a station over unrel
     tmp/forest examples/watershed.txt --summary    # just the tables
     tmp/forest examples/watershed.txt --seed 2     # and each switch, route check and reading
 
-With no file, it reads the layout from standard input. It exits with 1 for a mistake in the layout, 2 for a wrong option or a file that can't be read, and 3 if the report couldn't be written. A year of 100 sensors takes about 2 seconds and 100 MB.
+With no file, it reads the layout from standard input. It exits with 1 for a mistake in the layout, 2 for a wrong option or a file that can't be read, and 3 if the report couldn't be written. A year of 100 sensors takes about 100 MB, and from 3 seconds if each has four neighbors to 25 if they all hear each other.
 
 ## The layout
 

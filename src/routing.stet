@@ -163,6 +163,7 @@ spec fn Router.bears_out(self, switch: Switch) -> Bool {
 
 // Takes in a neighbor's latest advertisement.
 pub fn Router.hear(edit self, from: NodeId, route: Route?, now: Minute) {
+  proved require @is_settled()
   claim @has_heard(old self, from, route) and @has_links_of(old self)
   claim @has_dated_switches(old self, now)
 
@@ -170,7 +171,7 @@ pub fn Router.hear(edit self, from: NodeId, route: Route?, now: Minute) {
   claim if old @parent != from and @parent == old @parent { Router.cheapest never called }
 
   @neighbors.get_or_insert(from, Neighbor { link: Estimate.new(), route: none }).route = route
-  @choose_parent(now)
+  if @could_change_parent(from) { @choose_parent(now) }
 }
 
 // Takes in the outcome of one try on the link to a neighbor that has been heard before.
@@ -263,6 +264,13 @@ fn Router.cheapest(self) -> Choice? {
   }
 
   best
+}
+
+// Says whether news of this neighbor alone could change the parent.
+fn Router.could_change_parent(self, id: NodeId) -> Bool {
+  if @parent == id { return true }
+  cost = @cost_via(id) else return false
+  @reason_to_switch(Choice { parent: id, cost }) is not none
 }
 
 fn Router.choose_parent(edit self, now: Minute) {
