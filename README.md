@@ -54,7 +54,8 @@ The nodes' rules are in src/sensor.stet, src/routing.stet, src/link.stet and src
 - A link is down until a try is answered. It goes down again after a run of misses that's ten times its cost at the last answer, to within one, and from 20 to 200. An echo doesn't end a run of misses that came after its beacon.
 - While it has charge, it learns the route in every broadcast, packet and reply that it gets.
 - The route in every broadcast, packet and reply that it sends has the surcharge exactly when it was nearly drained before sending. That route has one more hop than its parent's last news, costs at least one try more, and is within `max-hops`.
-- A packet from a supposedly cheaper node starts a logged route check, or joins one whose question is still to be asked. The sensor then offers no data until it has asked for routes and waited two minutes. It goes on after that even if no answer came. Any other packet leaves the sensor with a route that's cheaper than the cost in the packet. A sensor with charge that hears a question owes an answer until it has broadcast one.
+- A packet from a supposedly cheaper node starts a logged route check, or joins one whose question is still to be asked. The sensor then offers no data until it has asked for routes and waited two minutes. It goes on after that even if no answer came. A sensor with charge that hears a question owes an answer until it has broadcast one.
+- It only lets a packet go on unchecked if, having learned from it, it has a route that's cheaper than the cost in the packet.
 - The reason that it logs for losing a reading is true: its queue was full, the tries ran out, its battery drained just then, or it was already dead.
 - It accepts a packet only if it has queued that copy, now or earlier, and refuses one only if its queue is full.
 - Each broadcast, try and reply takes one unit of charge and is booked to its use. Nothing else takes any, and a drained sensor sends nothing.
@@ -62,6 +63,7 @@ The nodes' rules are in src/sensor.stet, src/routing.stet, src/link.stet and src
 **Proved for the whole forest,** whatever the radio loses:
 - Each reading that was due is at the station, in a queue or in a log of losses, even after lost replies, repeats and loops.
 - The ledger that the report is written from has each of those readings once, and no others. A reading is delivered if a copy arrived, else queued at a sensor that holds it, and else lost with its latest loss.
+- The station only records a reading when it's handed a packet that holds it, with that time and its hops.
 - In its turn, a sensor puts on the air only what its rules offer, and pays for each try. The simulation reaches the end of the last day without looping forever.
 
 The proofs are about runs that finish: they don't rule out running out of memory, or a failed run-time check. They begin with a layout that has been read, and stop at the ledger and the sensors' logs.
@@ -72,6 +74,8 @@ The proofs are about runs that finish: they don't rule out running out of memory
 
 **Only tested:**
 - That the estimates approach the true costs, and that routes take within 20% of the fewest possible tries on random grids.
+- That beacons go out on time, and that the station echoes them and advertises a cost of 0.
+- That a parent which was found dead isn't taken back until the link has really worked again.
 - That loops end. This is tried on rings of 3 to 21 sensors that are cut off, and on generated forests of five whose links stop changing.
 - That the surcharge makes a forest's traffic go around a nearly drained relay, and that the relay is still used if it's the only way.
 - That each node gets the layout's settings and battery, and the right time, and that the radio carries each message to the right nodes, by the layout's chances and seasons.

@@ -234,6 +234,7 @@ pub fn Sensor.hear(edit self, broadcast: Broadcast, now: Minute) {
 pub fn Sensor.take_reading(edit self, now: Minute) {
   claim @queue.accounts_for(Reading { origin: @router.id, taken_at: now })
   claim @queue.has_had(Reading { origin: @router.id, taken_at: now }, 0)
+  claim identical(@router, old @router)
 
   // With charge and room, the reading joins the end of the queue.
   claim if @battery.left > 0 and old @queue.parcels.size < @router.policy.queue_size {

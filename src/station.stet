@@ -14,6 +14,7 @@ pub type Station {
   heard: List<NodeId> = [],  // The nodes for the next beacon to echo.
   owes_answer: Bool = false,
 }
+  claim every pub method except [receive] { @arrivals == old @arrivals }
 
 pub fn Station.new(policy: Policy) -> Station { Station { policy } }
 
@@ -38,6 +39,13 @@ pub fn Station.hear(edit self, broadcast: Broadcast) {
 pub fn Station.receive(edit self, packet: Packet, now: Minute) -> Reply {
   claim result.is_accepted and @arrivals.has(packet.parcel.reading)
   claim every reading, arrival in old @arrivals { @arrivals.get(reading) == arrival }
+
+  // Nothing counts as delivered but this reading, with the time and the hops that it took.
+  claim every reading, arrival in @arrivals {
+    (old @arrivals).has(reading)
+      or (reading == packet.parcel.reading
+        and arrival == Arrival { at: now, hops: packet.parcel.hops + 1 })
+  }
 
   parcel = packet.parcel
   if not @arrivals.has(parcel.reading) {
