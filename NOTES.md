@@ -1,13 +1,6 @@
 # Notes
 
 ## Open questions about the spec
-- **When does a parent stop "working"?** Here, when a run of tries goes unanswered that's ten times the link's learned cost (at least 20 tries, at most 200), or it advertises no route, or its route comes back through the sensor or would have more than `max-hops` hops. A sensor leaves such a parent whatever the margin. A poor link's run is longer than one reading's 30 tries, so when one is cut, up to six readings are lost before it counts as down.
-- **Is a sender of equal cost "supposedly cheaper"?** Here it is. Every hop costs at least one try, so a tie is also stale news. Any sender is cheaper than a sensor that has no route.
-- **Is a sensor's own parent "supposedly cheaper", whatever its packet says?** Here it is, so a packet from the parent always starts a check. Any other sender is judged by the cost in its packet, and not by what it advertised earlier.
-- **Does the margin outrank sparing a relay?** Here it does. A nearly drained relay adds a surcharge to its cost, so a margin above that surcharge can keep its children on it until it dies.
-- **Should a reading get fresh tries with a new parent?** Here it doesn't. The 20 that it takes to find one link dead leave 10 for the next, so a sensor that loses two links at once loses a reading too, as in the sample's windfall.
-- **Should a relay accept a packet with its last unit of charge?** Here it does, and loses that reading with the rest of its queue, though the sender could have kept it.
-- **Should a route check need an answer?** Here it doesn't. After two minutes the sensor forwards by what it knows, even if the question or the answers were lost.
 - **Should a route that's only too long be reported as a loop?** Here it is. With `max-hops` set too low, a relay can also take a cheaper but longer route that leaves its children with none.
 - **Should `set` below a `season` line apply from that season?** Here it applies to the whole run, with no warning.
 
@@ -26,8 +19,15 @@
 - The nth sensor first reads and beacons n minutes in, wrapped to the period, so that traffic is spread out.
 - A link is unusable until it has worked in both directions. Its estimate follows roughly the last 64 tries, so an idle link's recovery takes a day or two to show.
 - A beacon counts as a try when the next one is sent. If the link's latest data try in between went unanswered, an echo doesn't end that run of misses. So a link that was found dead only comes back by a beacon that's sent afterward.
+- A parent stops working when a run of tries goes unanswered that's ten times the link's learned cost (at least 20 tries, at most 200), or it advertises no route, or its route comes back through the sensor or would have more than `max-hops` hops. A sensor leaves such a parent whatever the margin. A poor link's run is longer than one reading's 30 tries, so when one is cut, up to six readings are lost before it counts as down.
+- The margin outranks sparing a relay, so a margin above the surcharge can keep a nearly drained relay's children on it until it dies.
 - Of equally cheap new parents, a sensor takes the one that it heard first.
+- A sender of equal cost is supposedly cheaper, since every hop costs at least one try. Any sender is cheaper than a sensor that has no route.
+- A packet from a sensor's own parent always starts a route check. Any other sender is judged by the cost in its packet, and not by what it advertised earlier.
+- A route check needs no answer. After two minutes the sensor forwards by what it knows, even if the question or the answers were lost.
 - Packets that arrive before a route check's question has been asked share that check, and only the first is listed.
+- A reading gets no fresh tries with a new parent. The 20 that it takes to find one link dead leave 10 for the next, so a sensor that loses two links at once loses a reading too.
+- A relay accepts a packet with its last unit of charge, and loses that reading with the rest of its queue.
 - A relay with a full queue refuses a packet, and its sender tries again in the next minute. So "queue full" only ever loses a sensor's own new reading.
 - A lost reply can leave two copies of a reading. It's delivered if either arrives, else queued if either is held, and else lost with the last copy. If two sensors hold it, or lost it in the same minute, the report names the later one in the layout.
 - The readings that a dead sensor would have taken are listed as lost.
