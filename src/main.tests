@@ -176,6 +176,55 @@ test "each failure has its message and exit code" with scenarios {
   })
 }
 
+table LateLine  | line: Int | keyword: Str | season: Str | layout: Str {
+  setting       | 6         | "set"        | "summer"    | "set days 60;station s;sensor a 20000;link s a 90%;season summer 31;set reading-every 15;link s a 60%"
+  sensor        | 8         | "sensor"     | "summer"    | "set days 60;station s;sensor a 20000;season bare 1;link s a 90%;season summer 31;;sensor b 20000;link s b 60%"
+  station       | 3         | "station"    | "thaw"      | "sensor a 20000;season thaw 2;station s;link s a 90%"
+  after_the_run | 7         | "set"        | "winter"    | "set days 10;station s;sensor a 20000;link s a 90%;season winter 300;link s a 50%;set margin 3"
+  two_seasons   | 4         | "set"        | "thaw"      | "station s;season thaw 2;season summer 9;set margin 3"
+  second_value  | 4         | "set"        | "thaw"      | "station s;set margin 2;season thaw 2;set margin 3"
+}
+
+test "a line for the whole run is refused below a season that begins after day 1" with scenarios {
+  late = each(LateLine.all)
+  with_tool(() => {
+    expect run_command("", input: late.layout.replace(";", "\n")) == CommandResult {
+      exit_code: 1,
+      stderr: "forest: line {late.line}: a {late.keyword} line applies to the whole run and belongs above season {late.season}\n",
+    }
+  })
+}
+
+test "a line for the whole run is accepted below a season that begins on day 1" with scenarios {
+  with_tool(() => {
+    input = "station s;season bare 1;set days 8;set reading-every 720;sensor a 1000;link s a 100%;season summer 5;link s a 100%"
+    expect run_command("--summary", input: input.replace(";", "\n")).stdout == """
+      1 sensor over 8 days
+      readings                   16
+      delivered                  16
+      queued                      0
+      lost                        0
+      parent switches             1
+      route checks                0
+      data tries per delivery  1.00
+
+      Seasons
+      season  first day  readings  delivered  queued  lost
+      bare            1         8          8       0     0
+      summer          5         8          8       0     0
+
+      Battery use, in transmissions
+      sensor  start  data  replies  beacons  checks  left  state
+      a        1000    16        0      384       0   600  60%
+
+      Routes at the end
+      sensor  parent  hops  cost  learned link  true link
+      a       s          1  1.00          1.00       1.00
+
+      """
+  })
+}
+
 test "a reader that goes away ends the tool with 141" with scenarios {
   with_tool(() => {
     process = start_command("storm")
