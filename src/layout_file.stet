@@ -44,6 +44,16 @@ pub fn parse(text: Str) -> Layout {
 }
 
 fn Draft.add(edit self, words: [Str]) {
+  // Nothing below a season that begins after day 1 changes the days before that season.
+  claim if old @seasons.size > 1 {
+    @days == old @days
+      and @policy == old @policy
+      and @max_hops == old @max_hops
+      and @station_name == old @station_name
+      and @sites == old @sites
+      and every at in 0..old @seasons.size - 1 { @seasons.get(at) == old @seasons[at] }
+  }
+
   if words.any(word => word.char_list().any(c => c.is_unsafe_to_print())) {
     fail Mistake { message: "there's a control character" }
   }
