@@ -2,7 +2,6 @@
 
 ## Open questions about the spec
 - **Should a route that's only too long be reported as a loop?** Here it is. With `max-hops` set too low, a relay can also take a cheaper but longer route that leaves its children with none.
-- **Should `set` below a `season` line apply from that season?** Here it applies to the whole run, with no warning.
 
 ## Rules that must always hold
 1. A sensor leaves a working parent only for an improvement greater than the margin.
@@ -32,4 +31,5 @@
 - A lost reply can leave two copies of a reading. It's delivered if either arrives, else queued if either is held, and else lost with the last copy. If two sensors hold it, or lost it in the same minute, the report names the later one in the layout.
 - The readings that a dead sensor would have taken are listed as lost.
 - A reading counts toward the season that it was due in. A season that begins after the last day is ignored, and the time before the first one is called "start".
+- A `set`, `sensor` or `station` line is refused below any season that begins after day 1, even one after the last day. The message names the first such season, and comes before any other mistake in that line's words.
 - Whole numbers in a layout go up to a billion, and the margin and surcharge up to a million.

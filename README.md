@@ -20,7 +20,7 @@ With no file, it reads the layout from standard input. It exits with 1 for a mis
     season leaf-out 30         # the links below change on day 30
     link lodge oak 30%
 
-Declare a node before you link it, and list the seasons in order. A link stays as it is until a later season sets it again, and `0%` cuts it.
+Declare a node before you link it, and list the seasons in order. A link stays as it is until a later season sets it again, and `0%` cuts it. `set`, `sensor` and `station` lines apply to the whole run, so they're refused below a season that begins after day 1.
 
 | `set` | Default | Meaning |
 |-|-|-|

@@ -23,6 +23,7 @@ type Draft {
   settings_given: Set<Text> = Set(),
   links_given: Set<(NodeId, NodeId)> = Set(),  // In the latest season.
 }
+  claim @has_named_season or @seasons.size == 1
 
 pub fn parse(text: Str) -> Layout {
   var draft = Draft {}
@@ -58,6 +59,13 @@ fn Draft.add(edit self, words: [Str]) {
     fail Mistake { message: "there's a control character" }
   }
 
+  // The message names the first later season, since the line has to go above them all.
+  if words is [keyword, ..] and is_for_whole_run(keyword) and @seasons.get(1) is some(season) {
+    fail Mistake {
+      message: "a {keyword} line applies to the whole run and belongs above season {season.name}",
+    }
+  }
+
   match words {
     [] => {}
     ["station", name] => @add_station(name)
@@ -70,6 +78,8 @@ fn Draft.add(edit self, words: [Str]) {
     [keyword, ..] => fail Mistake { message: "expected {usage(keyword)}" }
   }
 }
+
+fn is_for_whole_run(keyword: Str) -> Bool { keyword is "set" | "sensor" | "station" }
 
 table usage(keyword: Str) -> Str {
   "station" => "station NAME"

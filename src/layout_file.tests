@@ -85,15 +85,22 @@ table Slip        | line: Str             | message: Str {
   same_link       | "link fir x̱áay 5%"    | "fir and x̱áay are already linked in this season"
   no_sign         | "link fir lodge 1"    | "expected a whole percentage from 0% to 100%, not 1"
   too_likely      | "link fir lodge 101%" | "expected a whole percentage from 0% to 100%, not 101%"
-  early_season    | "season fall 91"      | "this season has to begin after day 91"
   same_setting    | "set days 3"          | "days is already set"
   unknown_setting | "set speed 3"         | "there's no setting named speed"
 }
 
 test "a mistake is reported with its line" {
   slip = each(Slip.all)
-  expect parse("{sample}\n{slip.line}") fails Invalid(e)
-    and e == Invalid { line: 18, message: slip.message }
+  (start, _) = sample.cut_text("season")
+  expect parse("{start}{slip.line}") fails Invalid(e)
+    and e == Invalid { line: 16, message: slip.message }
+}
+
+test "a later season has its own first day and links" {
+  expect parse("{sample}\nseason fall 91") fails Invalid(e)
+    and e == Invalid { line: 18, message: "this season has to begin after day 91" }
+  expect parse("{sample}\nlink fir x̱áay 5%") fails Invalid(again)
+    and again == Invalid { line: 18, message: "fir and x̱áay are already linked in this season" }
 }
 
 expect parse("") fails Invalid { line: none, message: "there's no station" }

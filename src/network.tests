@@ -79,13 +79,13 @@ test "a link that works in only one direction is never used" {
 test "a sensor goes around the foliage, and comes back when it falls" {
   summer =
     "{nodes}; link s a 95%; link a b 95%; link b c 95%; link s c 95%; season summer 6; link s c 30%"
-  expect forest("{summer}; set days 5").parent_of(c) == station.id
-  expect forest("{summer}; set days 10").parent_of(c) == b
+  expect forest("set days 5; {summer}").parent_of(c) == station.id
+  expect forest("set days 10; {summer}").parent_of(c) == b
 }
 
 test "a link that recovers is noticed, though no data uses it" {
   network = forest(
-    "{nodes}; link s a 95%; link a b 95%; link b c 95%; link s c 20%; season fall 6; link s c 100%; set days 12"
+    "{nodes}; set days 12; link s a 95%; link a b 95%; link b c 95%; link s c 20%; season fall 6; link s c 100%"
   )
   expect network.parent_of(c) == station.id
 }
@@ -148,13 +148,13 @@ const cut_off_ring =
   "{nodes}; link s a 100%; link a b 100%; link b c 100%; link c a 100%; season storm 3; link s a 0%"
 
 test "data exposes a loop, and the sensors end it without losing a reading" {
-  network = forest("{cut_off_ring}; set days 3; set queue 99; set beacon-every 120")
+  network = forest("set days 3; set queue 99; set beacon-every 120; {cut_off_ring}")
   expect network.sensors.any(sensor => sensor.checks.any(check => check.at >= 2 * 1440))
   expect network.sensors.all(sensor => sensor.router.parent is none and sensor.queue.losses == [])
 }
 
 test "readings that were held through an outage all come home" {
-  network = forest("{cut_off_ring}; season calm 4; link s a 100%; set days 5; set queue 99")
+  network = forest("set days 5; set queue 99; {cut_off_ring}; season calm 4; link s a 100%")
   expect network.station.arrivals.size == 3 * 5 * 24
 }
 
