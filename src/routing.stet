@@ -156,8 +156,7 @@ spec fn Router.bears_out(self, switch: Switch) -> Bool {
     :cheaper(was) => @price(left) == was.units
     :link_down => @link_to(left).patience == 0
     :parent_has_no_route => @news_of(left) is none
-    :loop_found =>
-      @news_of(left) is some(route) and (route.parent == @id or route.hops >= @policy.max_hops)
+    :loop_found => @news_of(left) is some(route) and route.parent == @id
   }
 }
 
