@@ -1,7 +1,7 @@
 # Notes
 
 ## Open questions about the spec
-- **Should a route that's only too long be reported as a loop?** Here it is. With `max-hops` set too low, a relay can also take a cheaper but longer route that leaves its children with none.
+None.
 
 ## Rules that must always hold
 1. A sensor leaves a working parent only for an improvement greater than the margin.
@@ -11,6 +11,7 @@
 5. A nearly drained relay is spared when there's a reasonable way around it, and still used when there isn't.
 6. Every transmission is paid for, and a drained sensor sends nothing.
 7. The same layout and seed give the same report.
+8. The reason given for each switch is true. A route is "a loop" when the parent's own parent is this sensor, whatever the hops, and "had too many hops" when it's refused only for its hops.
 
 ## Other rules that a user would notice
 - A data try, a reply, a beacon and a route check's question or answer each take one unit of charge. Listening and measuring are free, and the station never runs down.
@@ -19,6 +20,8 @@
 - A link is unusable until it has worked in both directions. Its estimate follows roughly the last 64 tries, so an idle link's recovery takes a day or two to show.
 - A beacon counts as a try when the next one is sent. If the link's latest data try in between went unanswered, an echo doesn't end that run of misses. So a link that was found dead only comes back by a beacon that's sent afterward.
 - A parent stops working when a run of tries goes unanswered that's ten times the link's learned cost (at least 20 tries, at most 200), or it advertises no route, or its route comes back through the sensor or would have more than `max-hops` hops. A sensor leaves such a parent whatever the margin. A poor link's run is longer than one reading's 30 tries, so when one is cut, up to six readings are lost before it counts as down.
+- A sensor can't see a loop through three or more sensors, so one that's ended by `max-hops` is reported as too many hops.
+- With `max-hops` set too low, a relay can take a cheaper but longer route that leaves its children with none.
 - The margin outranks sparing a relay, so a margin above the surcharge can keep a nearly drained relay's children on it until it dies.
 - Of equally cheap new parents, a sensor takes the one that it heard first.
 - A sender of equal cost is supposedly cheaper, since every hop costs at least one try. Any sender is cheaper than a sensor that has no route.

@@ -32,7 +32,7 @@ Declare a node before you link it, and list the seasons in order. A link stays a
 | `surcharge` | 10 | The tries that a nearly drained sensor adds to its advertised cost |
 | `queue` | 32 | The readings that a sensor can hold |
 | `tries` | 30 | Unanswered tries in a row before a reading is given up |
-| `max-hops` | the number of sensors | A longer route is taken for a loop. Sensors that are cut off spend charge until they've counted up to it, so in a large forest, set it a little above the longest real route |
+| `max-hops` | the number of sensors | A longer route is refused as having too many hops, which ends any loop. Sensors that are cut off spend charge until they've counted up to it, so in a large forest, set it a little above the longest real route |
 
 ## What a sensor does
 
@@ -50,7 +50,7 @@ The nodes' rules are in src/sensor.stet, src/routing.stet, src/link.stet and src
 **Proved for one sensor,** whatever messages it gets. Costs here are its own estimates.
 - It leaves a working parent only for an improvement greater than the margin. If any neighbor would work as a parent, it has a working one, and none beats that by more than the margin.
 - A new parent is the cheapest, and of equally cheap ones, the first that was heard.
-- Each change of parent is logged with its time and cost, and a reason that's true of what the sensor knew. "The route was a loop" also covers one that's longer than `max-hops`.
+- Each change of parent is logged with its time and cost, and a reason that's true of what the sensor knew. The reason is a loop only if the parent's own parent was this sensor, and too many hops only if nothing else was wrong with the route.
 - A link is down until a try is answered. It goes down again after a run of misses that's ten times its cost at the last answer, to within one, and from 20 to 200. An echo doesn't end a run of misses that came after its beacon.
 - While it has charge, it learns the route in every broadcast, packet and reply that it gets.
 - The route in every broadcast, packet and reply that it sends has the surcharge exactly when it was nearly drained before sending. That route has one more hop than its parent's last news, costs at least one try more, and is within `max-hops`.

@@ -22,5 +22,5 @@ pub data Policy {
   beacon_every: Count = 30,   // In minutes.
   queue_size: Count = 32,
   max_tries: Count = 30,  // A reading is given up after this many unanswered tries in a row.
-  max_hops: Size,         // A longer route is taken for a loop.
+  max_hops: Size,         // A longer route is refused, which ends any loop.
 }

@@ -33,6 +33,7 @@ fn describe_switch(switch: Switch, plan: Layout) -> Text {
     :link_down => "the link went down"
     :parent_has_no_route => "the parent lost its route"
     :loop_found => "the route was a loop"
+    :too_many_hops => "the route had too many hops"
   }
 
   "{from} -> {to}, {reason}"

@@ -15,7 +15,8 @@ pub type Reason =
   | cheaper(was: Cost)  // The old parent still worked, at this cost.
   | link_down
   | parent_has_no_route
-  | loop_found
+  | loop_found  // The parent's own parent is this sensor.
+  | too_many_hops
 
 pub data Switch { at: Minute, from: NodeId?, to: Choice?, reason: Reason }
 
@@ -157,6 +158,10 @@ spec fn Router.bears_out(self, switch: Switch) -> Bool {
     :link_down => @link_to(left).patience == 0
     :parent_has_no_route => @news_of(left) is none
     :loop_found => @news_of(left) is some(route) and route.parent == @id
+    :too_many_hops => @news_of(left) is some(route)
+      and route.hops >= @policy.max_hops
+      and route.parent != @id
+      and @link_to(left).patience > 0
   }
 }
 
@@ -288,5 +293,6 @@ fn Router.reason_to_switch(self, best: Choice?) -> Reason? {
 // Says why a parent no longer works.
 fn Router.fault_of(self, parent: NodeId) -> Reason {
   if @link_cost(parent) is none { return :link_down }
-  if @neighbors.get(parent)?.route is none { :parent_has_no_route } else { :loop_found }
+  route = @neighbors.get(parent)?.route else return :parent_has_no_route
+  if route.parent == @id { :loop_found } else { :too_many_hops }
 }

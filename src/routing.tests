@@ -40,7 +40,8 @@ table Fault     | reason: Reason {
   silent        | :link_down
   no_route      | :parent_has_no_route
   routes_via_me | :loop_found
-  too_many_hops | :loop_found
+  too_many_hops | :too_many_hops
+  long_loop     | :loop_found
 }
 
 test "a parent that stops working is left, even for a dearer one or for none" {
@@ -53,6 +54,7 @@ test "a parent that stops working is left, even for a dearer one or for none" {
     :no_route => router.hear(alder, none, 2)
     :routes_via_me => router.hear(alder, Route { ..costing(5), parent: me }, 2)
     :too_many_hops => router.hear(alder, Route { ..costing(5), hops: 3 }, 2)
+    :long_loop => router.hear(alder, Route { ..costing(5), hops: 3, parent: me }, 2)
   }
 
   to: Choice? = if has_other { Choice { parent: birch, cost: 51 } } else { none }
