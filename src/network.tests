@@ -369,3 +369,35 @@ test "readings take within 20% of the fewest tries that full knowledge allows" {
   expect network.station.arrivals.size > 24 * 239
   expect 0.95 * fewest < tries < 1.2 * fewest
 }
+
+fn Network.transmissions(self) -> Int {
+  @sensors.sum(sensor => sensor.battery.initial - sensor.battery.left)
+}
+
+test "a stand behind a weak link doesn't waste its batteries" {
+  set_time_limit(120s)
+  var text = "set days 30\nstation s\n"
+  for i in 1..=12 { text += "sensor n{i} 100000000\n" }
+  text += "link s n1 20%\n"
+  for i in 2..=12 {
+    for j in 1..i { text += "link n{i} n{j} 90%\n" }
+  }
+
+  var delivered = 0
+  for seed in 1..=5 {
+    network = run(layout_file.parse(text), seed)
+    expect network.transmissions() <= 300_000
+    delivered += network.station.arrivals.size
+  }
+
+  expect 100 * delivered >= 95 * (5 * 12 * 30 * 24)
+}
+
+test "a weak link that clears is taken within two days, whether or not it has carried data" {
+  // If a is out of reach until day 10, b has to use the weak link until then.
+  early = each(60, 0)
+  text = "set days 12;station s;sensor a 99999;sensor b 99999;link s a 100%;link a b {early}%;link s b 20%;season thinned 10;link a b 60%;season bare 11;link s b 100%"
+  network = run(layout_file.parse(text.replace(";", "\n")), each(1..=5))
+  expect network.sensor(b).router.switches.any(switch => switch.to?.parent == a)
+  expect network.parent_of(b) == station.id
+}
