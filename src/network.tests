@@ -401,3 +401,46 @@ test "a weak link that clears is taken within two days, whether or not it has ca
   expect network.sensor(b).router.switches.any(switch => switch.to?.parent == a)
   expect network.parent_of(b) == station.id
 }
+
+// Draws a stand whose links are good, behind one to three weak links to the station. Each sensor
+// reaches the one before it, and most of the others.
+fn random_stand(seed: Int) -> Layout {
+  var rng = random.new(seed), text = "set days 10\nstation n0\n"
+  size = rng.between(8, 30)
+  for i in 1..=size {
+    text += "sensor n{i} 100000000\n"
+    for j in 1..i {
+      if j == i - 1 or rng.below(4) > 0 {
+        text += "link n{i} n{j} {rng.between(70, 100)}% {rng.between(70, 100)}%\n"
+      }
+    }
+  }
+
+  for i in 1..=1 + seed % 3 {
+    text += "link n0 n{i} {rng.between(18, 35)}% {rng.between(18, 35)}%\n"
+  }
+
+  layout_file.parse(text)
+}
+
+// Keeps only the links that are on some sensor's best route.
+fn without_spare_links(plan: Layout) -> Layout {
+  costs = least_costs(plan)
+  links = plan.seasons[0].links.filter(link => {
+    tries = 10_000.0 / F64(link.forward * link.back)
+    (from, to) = (costs[Int(link.a)], costs[Int(link.b)])
+    from + tries == to or to + tries == from
+  })
+
+  Layout { ..plan, seasons: [Season { ..plan.seasons[0], links }] }
+}
+
+test "in stands behind weak links, spare links add under 30% to the cost of a delivery" {
+  set_time_limit(120s)
+  seed = each(0..24)
+  plan = random_stand(seed)
+  (whole, bare) = (run(plan, seed), run(without_spare_links(plan), seed))
+  expect 100 * whole.transmissions() * bare.station.arrivals.size
+    < 130 * bare.transmissions() * whole.station.arrivals.size
+  expect 100 * whole.station.arrivals.size >= 90 * bare.station.arrivals.size
+}
