@@ -1,7 +1,7 @@
 # Notes
 
 ## Open questions about the spec
-None.
+- **Should a link below about 18% get more than 200 tries before it's down?** Here it doesn't, as the accepted rule says. But a 15% link then goes down by chance about once in 100 answers, and takes most of a day to come back. Twelve sensors whose only way out is such a link deliver just over half of their readings, with or without spare links, and each outage costs a burst of switches.
 
 ## Rules that must always hold
 1. A sensor leaves a working parent only for an improvement greater than the margin.
@@ -12,12 +12,14 @@ None.
 6. Every transmission is paid for, and a drained sensor sends nothing.
 7. The same layout and seed give the same report.
 8. The reason given for each switch is true. A route is "a loop" when the parent's own parent is this sensor, whatever the hops, and "had too many hops" when it's refused only for its hops.
+9. A sensor knows only what its own tries and the messages that it hears tell it.
 
 ## Other rules that a user would notice
 - A data try, a reply, a beacon and a route check's question or answer each take one unit of charge. Listening and measuring are free, and the station never runs down.
 - Time moves in minutes from day 1 00:00. In each, the station and then the sensors take turns in the layout's order, so transmissions never collide. A sensor makes as many tries as it needs in its turn.
 - The nth sensor first reads and beacons n minutes in, wrapped to the period, so that traffic is spread out.
 - A link is unusable until it has worked in both directions. Its estimate follows roughly the last 64 tries, so an idle link's recovery takes a day or two to show.
+- A link is weak once it has seemed to take more than four tries at 20 answers in a row. Its cost then follows all the tries of roughly the last 64 beacon periods, so a small change takes days to show, and up to a week if the link was busy and is now idle. It goes back to its last 64 tries when those look good, or are too far from its cost to be chance.
 - A beacon counts as a try when the next one is sent. If the link's latest data try in between went unanswered, an echo doesn't end that run of misses. So a link that was found dead only comes back by a beacon that's sent afterward.
 - A parent stops working when a run of tries goes unanswered that's ten times the link's learned cost (at least 20 tries, at most 200), or it advertises no route, or its route comes back through the sensor or would have more than `max-hops` hops. A sensor leaves such a parent whatever the margin. A poor link's run is longer than one reading's 30 tries, so when one is cut, up to six readings are lost before it counts as down.
 - A sensor can't see a loop through three or more sensors, so one that's ended by `max-hops` is reported as too many hops.

@@ -36,7 +36,7 @@ Declare a node before you link it, and list the seasons in order. A link stays a
 
 ## What a sensor does
 
-- **It learns its links.** A try counts only if the packet and its reply both get through. Beacons echo the beacons that their sender heard, so links that carry no data are measured too.
+- **It learns its links.** A try counts only if the packet and its reply both get through. Beacons echo the beacons that their sender heard, so links that carry no data are measured too. A link's cost follows about its last 64 tries. On a weak link, one that keeps taking more than four, those hold too few answers, so its cost follows all the tries of about the last 64 beacon periods, until the recent ones show that it has changed.
 - **It picks the cheapest parent,** and leaves a working one only for an improvement greater than the margin.
 - **It checks its route** when a packet comes from its own parent, or from a node that claims a cost no higher than its own. It holds all data, asks its neighbors for their routes, and goes on two minutes later.
 - **It holds readings** while it has no route, or its parent's queue is full.
@@ -66,7 +66,9 @@ The nodes' rules are in src/sensor.stet, src/routing.stet, src/link.stet and src
 - The station only records a reading when it's handed a packet that holds it, with that time and its hops.
 - In its turn, a sensor puts on the air only what its rules offer, and pays for each try. The simulation reaches the end of the last day without looping forever.
 
-The proofs are about runs that finish: they don't rule out running out of memory, or a failed run-time check. They begin with a layout that has been read, and stop at the ledger and the sensors' logs.
+The proofs are about runs that finish: they don't rule out running out of memory, or a failed run-time check. Those above begin with a layout that has been read, and stop at the ledger and the sensors' logs.
+
+**Proved for a layout:** a line below a season that begins after day 1 can't change the settings, the nodes or an earlier season.
 
 **Checked by the compiler:** nothing uses the clock or real randomness, and only src/main.stet does input and output, so a layout and a seed decide the report.
 
@@ -74,9 +76,11 @@ The proofs are about runs that finish: they don't rule out running out of memory
 
 **Only tested:**
 - That the estimates approach the true costs, and that routes take within 20% of the fewest possible tries on random grids.
+- That a stand behind weak links stays calm. In drawn stands of 8 to 30 sensors behind links of 18% to 35%, spare links add under 30% to the transmissions for each delivery. They add more where the links are weaker still, or where dozens of sensors each have a weak link of their own.
+- That a weak link's cost holds steady and still follows the seasons, and that a good link that fades or is cut is judged by its last 64 tries.
 - That beacons go out on time, and that the station echoes them and advertises a cost of 0.
 - That a parent which was found dead isn't taken back until the link has really worked again.
 - That loops end. This is tried on rings of 3 to 21 sensors that are cut off, and on generated forests of five whose links stop changing.
 - That the surcharge makes a forest's traffic go around a nearly drained relay, and that the relay is still used if it's the only way.
 - That each node gets the layout's settings and battery, and the right time, and that the radio carries each message to the right nodes, by the layout's chances and seasons.
-- The reading of layouts, and the report's wording and tables.
+- The rest of the reading of layouts, and the report's wording and tables.
