@@ -19,7 +19,8 @@
 - Time moves in minutes from day 1 00:00. In each, the station and then the sensors take turns in the layout's order, so transmissions never collide. A sensor makes as many tries as it needs in its turn.
 - The nth sensor first reads and beacons n minutes in, wrapped to the period, so that traffic is spread out.
 - A link is unusable until it has worked in both directions. Its estimate follows roughly the last 64 tries, so an idle link's recovery takes a day or two to show.
-- A link is weak once it has seemed to take more than four tries at 20 answers in a row. Its cost then follows all the tries of roughly the last 64 beacon periods, so a small change takes days to show, and up to a week if the link was busy and is now idle. It goes back to its last 64 tries when those look good, or are too far from its cost to be chance.
+- A link is weak once it has seemed to take more than four tries at 20 answers in a row. Its cost then follows all the tries of roughly the last 64 beacon periods, so a small change takes days to show, and about a week if the link was busy and is now idle. It goes back to its last 64 tries when those look good, or are too far from its cost to be chance.
+- Good spare links mustn't drain a stand behind a weak link. Twelve sensors that hear each other at 90%, behind one 20% link, take at most 300,000 transmissions in 30 days and deliver 95% of their readings. A weak link that clears to 100% is taken within two days.
 - A beacon counts as a try when the next one is sent. If the link's latest data try in between went unanswered, an echo doesn't end that run of misses. So a link that was found dead only comes back by a beacon that's sent afterward.
 - A parent stops working when a run of tries goes unanswered that's ten times the link's learned cost (at least 20 tries, at most 200), or it advertises no route, or its route comes back through the sensor or would have more than `max-hops` hops. A sensor leaves such a parent whatever the margin. A poor link's run is longer than one reading's 30 tries, so when one is cut, up to six readings are lost before it counts as down.
 - A sensor can't see a loop through three or more sensors, so one that's ended by `max-hops` is reported as too many hops.
