@@ -1,18 +1,19 @@
 # Notes
 
 ## Open questions about the spec
-- **Should a link below about 18% get more than 200 tries before it's down?** Here it doesn't, as the accepted rule says. But a 15% link then goes down by chance about once in 100 answers, and takes most of a day to come back. Twelve sensors whose only way out is such a link deliver just over half of their readings, with or without spare links, and each outage costs a burst of switches.
+- **May a restarted sensor use an echo of a beacon that it sent before it drained?** Here it may, since the echo is a message that it hears after the restart. So a sensor that drained within a beacon period of its change can find a route at its first beacon, where on day 1 it takes two.
 
 ## Rules that must always hold
 1. A sensor leaves a working parent only for an improvement greater than the margin.
 2. A sensor never stays on a dead route, or on one that's dearer by more than the margin, when it knows a better one.
 3. A packet from a supposedly cheaper node is not forwarded until the route has been checked.
-4. Every reading is listed once, as delivered, queued or lost for a stated reason.
+4. Every reading is listed once, as delivered, queued or lost for a stated reason. That fate is true, however often sensors drain and restart.
 5. A nearly drained relay is spared when there's a reasonable way around it, and still used when there isn't.
 6. Every transmission is paid for, and a drained sensor sends nothing.
 7. The same layout and seed give the same report.
 8. The reason given for each switch is true. A route is "a loop" when the parent's own parent is this sensor, whatever the hops, and "had too many hops" when it's refused only for its hops.
 9. A sensor knows only what its own tries and the messages that it hears tell it.
+10. Charge never comes from nowhere. It rises only at a listed change, never above capacity, and each sensor's start plus added equals its transmissions plus what's left.
 
 ## Other rules that a user would notice
 - A data try, a reply, a beacon and a route check's question or answer each take one unit of charge. Listening and measuring are free, and the station never runs down.
@@ -36,6 +37,13 @@
 - A relay with a full queue refuses a packet, and its sender tries again in the next minute. So "queue full" only ever loses a sensor's own new reading.
 - A lost reply can leave two copies of a reading. It's delivered if either arrives, else queued if either is held, and else lost with the last copy. If two sensors hold it, or lost it in the same minute, the report names the later one in the layout.
 - The readings that a dead sensor would have taken are listed as lost.
+- The crew works at 12:00, before any node's turn, so a sensor that it restarts takes a reading that's due in that minute. A change sends nothing, and neighbors learn of it only from later messages.
+- A visit changes even a full battery. That adds nothing, but is listed and counted, and starts the battery's average again.
+- A round covers every sensor, even one that's declared below it. It compares forecasts in whole days, and takes drained batteries in the layout's order, whenever they drained.
+- A restarted sensor has no links, routes, remembered packets, waits, or questions and answers owed. Its reading and beacon times stay the same, its lost copies stay lost, and the report keeps its history.
+- The parent that a sensor had when it drained stops working at the restart. That switch is listed as "the sensor restarted", in the layout's order among the other switches of its minute.
+- `battery changes` doesn't count the batteries that got no spare.
 - A reading counts toward the season that it was due in. A season that begins after the last day is ignored, and the time before the first one is called "start".
 - A `set`, `sensor` or `station` line is refused below any season that begins after day 1, even one after the last day. The message names the first such season, and comes before any other mistake in that line's words.
+- A `visit` or `round` dated after the last day is checked like any other, so two rounds on such a day are a mistake. It's then ignored.
 - Whole numbers in a layout go up to a billion, and the margin and surcharge up to a million.

@@ -22,6 +22,8 @@ With no file, it reads the layout from standard input. It exits with 1 for a mis
 
 Declare a node before you link it, and list the seasons in order. A link stays as it is until a later season sets it again, and `0%` cuts it. `set`, `sensor` and `station` lines apply to the whole run, so they're refused below a season that begins after day 1.
 
+**Links below about 18% go down by chance, and lose many readings.** A link counts as down after at most 200 misses in a row, and one that weak takes most of a day to come back. Twelve sensors whose only way out is a 15% link deliver just over half of their readings.
+
 | `set` | Default | Meaning |
 |-|-|-|
 | `days` | 30 | The length of the run |
