@@ -1,5 +1,5 @@
 // A sensor's battery. Its charge is counted in transmissions, and listening is free.
-import ./policy { Count, Percent, max_number }
+import ./policy { Count, Minute, Percent, max_number }
 
 pub type Charge = Int where 0 <= it <= max_number
 
@@ -10,11 +10,17 @@ pub type Battery {
   pub readonly capacity: Count,
   pub readonly initial: Charge,
   pub readonly left: Charge,
-  spent: [Charge; 4] = [0; 4],  // Indexed by Use.
+  pub readonly added: Size = 0,  // By all of its changes.
+  pub readonly changed_at: Minute? = none,
+  spent: [Size; 4] = [0; 4],  // Indexed by Use.
 }
-  claim @left + @spent[0] + @spent[1] + @spent[2] + @spent[3] == @initial
+  claim @left + @spent[0] + @spent[1] + @spent[2] + @spent[3] == @initial + @added
+  claim @left <= @capacity
+  claim if @changed_at is none { @added == 0 }
 
 pub fn Battery.new(capacity: Count, charge: Charge) -> Battery {
+  require charge <= capacity
+
   Battery { capacity, initial: charge, left: charge }
 }
 
@@ -28,6 +34,8 @@ pub fn Battery.spent_on(self, use: Use) -> Charge { @spent[Int(use)] }
 pub spec fn Battery.has_paid(self, before: Battery, use: Use) -> Bool {
   @capacity == before.capacity
     and @initial == before.initial
+    and @added == before.added
+    and @changed_at == before.changed_at
     and @left == before.left - 1
     and every other: Use {
       @spent_on(other) == before.spent_on(other) + if other == use { 1 } else { 0 }
@@ -42,6 +50,24 @@ pub fn Battery.spend(edit self, use: Use) {
   @spent[Int(use)] += 1
 }
 
+// Says that this is `before` filled to its capacity just now, with the difference booked as added.
+pub spec fn Battery.is_change_of(self, before: Battery, now: Minute) -> Bool {
+  @capacity == before.capacity
+    and @initial == before.initial
+    and @added == before.added + before.capacity - before.left
+    and @changed_at == now
+    and @left == @capacity
+    and @spent == before.spent
+}
+
+pub fn Battery.change(edit self, now: Minute) {
+  claim @is_change_of(old self, now)
+
+  @added += @capacity - @left
+  @left = @capacity
+  @changed_at = now
+}
+
 test "each transmission is booked to its use" {
   var battery = Battery.new(10, 3)
   battery.spend(:beacon)
@@ -50,4 +76,13 @@ test "each transmission is booked to its use" {
   battery.spend(:beacon)
   expect Use.all.map(use => battery.spent_on(use)) == [0, 1, 2, 0]
   expect battery.is_drained()
+}
+
+test "a change fills the battery, and books just what was missing" {
+  var battery = Battery.new(max_number, 0)
+  battery.change(720)
+  battery.spend(:beacon)
+  for now in [2160, 3600] { battery.change(now) }
+  expect battery.left == max_number and battery.added == max_number + 1
+  expect battery.initial == 0 and battery.spent_on(:beacon) == 1
 }

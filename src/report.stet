@@ -34,6 +34,7 @@ fn describe_switch(switch: Switch, plan: Layout) -> Text {
     :parent_has_no_route => "the parent lost its route"
     :loop_found => "the route was a loop"
     :too_many_hops => "the route had too many hops"
+    :restarted => "the sensor restarted"
   }
 
   "{from} -> {to}, {reason}"

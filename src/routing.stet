@@ -17,6 +17,7 @@ pub type Reason =
   | parent_has_no_route
   | loop_found  // The parent's own parent is this sensor.
   | too_many_hops
+  | restarted  // The sensor drained, and has forgotten its neighbors.
 
 pub data Switch { at: Minute, from: NodeId?, to: Choice?, reason: Reason }
 
@@ -53,8 +54,9 @@ pub type Router {
     if @parent != old @parent and @parent is some(chosen) { @is_first_choice(chosen) }
   }
 
-  // No neighbor is forgotten or loses its place, so a newcomer comes after them all.
-  claim every pub method {
+  // Until a restart, no neighbor is forgotten or loses its place, so a newcomer comes after them
+  // all.
+  claim every pub method except [restart] {
     every id, _ in old @neighbors { @neighbors.position(id) == (old @neighbors).position(id) }
   }
 
@@ -162,6 +164,7 @@ spec fn Router.bears_out(self, switch: Switch) -> Bool {
       and route.hops >= @policy.max_hops
       and route.parent != @id
       and @link_to(left).patience > 0
+    :restarted => @neighbors.is_empty()
   }
 }
 
@@ -198,6 +201,30 @@ pub fn Router.record_beacon(edit self, echoed_by: [NodeId], now: Minute) {
 
   for id, edit neighbor in @neighbors { neighbor.link.record_beacon(echoed_by.has(id)) }
   @choose_parent(now)
+}
+
+// Says that nothing is left of `before` but its log, which now ends with the loss of any parent.
+pub spec fn Router.has_restarted(self, before: Router, now: Minute) -> Bool {
+  @neighbors.is_empty()
+    and @parent is none
+    and @switches
+      == if before.parent is none {
+        before.switches
+      } else {
+        before.switches + [Switch { at: now, from: before.parent, to: none, reason: :restarted }]
+      }
+}
+
+// Forgets every link and route.
+pub fn Router.restart(edit self, now: Minute) {
+  claim @has_restarted(old self, now)
+
+  if @parent is not none {
+    @switches.push(Switch { at: now, from: @parent, to: none, reason: :restarted })
+  }
+
+  @parent = none
+  @neighbors = Map()
 }
 
 pub fn Router.route(self) -> Route? {

@@ -28,15 +28,17 @@ pub type Sensor {
   heard: List<NodeId> = [],                    // The nodes for the next beacon to echo.
   echoed_by: List<NodeId> = [],                // The nodes that have echoed the last beacon.
 }
-  claim if @battery.is_drained() { @queue.parcels.is_empty() }
+  claim if @battery.is_drained() { @queue.parcels.is_empty() and @queue.misses == 0 }
   claim @queue.capacity == @router.policy.queue_size
   claim (@drained_at is not none) == @battery.is_drained()
 
-  // A sensor keeps its name and settings, and only sending uses its charge.
+  // A sensor keeps its name and settings. Only sending uses its charge, and only a change adds any.
   claim every pub method {
     @router.id == old @router.id and @router.policy == old @router.policy
   }
-  claim every pub method except [broadcast, finish_try, receive] { @battery == old @battery }
+  claim every pub method except [broadcast, finish_try, receive, change_battery] {
+    @battery == old @battery
+  }
 
   // The rules for parents hold of each whole step, even one that updates the router twice.
   claim @router.is_settled()
@@ -70,20 +72,22 @@ pub type Sensor {
   }
 
   // Nothing cuts a route check short: only `broadcast` settles a question, and a wait never
-  // shrinks.
-  claim every pub method except [broadcast] {
+  // shrinks. `change_battery` has its own claims, since a drained sensor restarts, with no data.
+  claim every pub method except [broadcast, change_battery] {
     if old @owes_question { @owes_question }
   }
-  claim every pub method { @paused_until >= old @paused_until }
+  claim every pub method except [change_battery] { @paused_until >= old @paused_until }
 
   // A wait only follows the sensor's own question, or a refusal.
-  claim every pub method except [broadcast, finish_try] { @paused_until == old @paused_until }
+  claim every pub method except [broadcast, finish_try, change_battery] {
+    @paused_until == old @paused_until
+  }
 
   // Only a packet starts a route check, and only a broadcast settles an answer that's owed.
   claim every pub method except [receive] {
     @checks == old @checks and (old @owes_question or not @owes_question)
   }
-  claim every pub method except [broadcast] {
+  claim every pub method except [broadcast, change_battery] {
     if old @owes_answer { @owes_answer }
   }
 
@@ -465,4 +469,36 @@ fn Sensor.pay_for(edit self, use: Use, now: Minute) {
     @drained_at = now
     @queue.lose_all(:battery_drained, now)
   }
+}
+
+// Fills the battery, and restarts the sensor if it had drained.
+pub fn Sensor.change_battery(edit self, now: Minute) {
+  claim @battery.is_change_of(old @battery, now)
+  claim identical(@queue, old @queue)
+
+  // A sensor that still has charge keeps all that it knows, and a drained one is as on day 1.
+  claim if old @battery.left > 0 {
+    identical(self, Sensor { ..old self, battery: @battery })
+  } else {
+    @router.has_restarted(old @router, now)
+      and not @owes_question
+      and not @owes_answer
+      and @paused_until == 0
+      and @last_accepted.is_empty()
+      and @heard == []
+      and @echoed_by == []
+  }
+
+  if @battery.is_drained() {
+    @router.restart(now)
+    @drained_at = none
+    @owes_question = false
+    @owes_answer = false
+    @paused_until = 0
+    @last_accepted.clear()
+    @heard.clear()
+    @echoed_by.clear()
+  }
+
+  @battery.change(now)
 }

@@ -219,3 +219,49 @@ test "a reply brings the parent's new cost" {
   sensor.finish_try(Reply { route: costing(12), is_accepted: each(true, false) }, 1)
   expect sensor.route()?.cost == 13
 }
+
+test "a change drops the surcharge, sends nothing, and keeps the parent and the readings" {
+  var sensor = routed_sensor(200)
+  sensor.take_reading(0)
+  sensor.change_battery(10)
+  expect sensor.broadcast(10) is none
+  expect sensor.next_packet(10)?.route == Route { cost: 3, hops: 2, parent }
+}
+
+test "a change doesn't cut a route check short" {
+  var sensor = routed_sensor()
+  _ = sensor.receive(from_child(0, cost: 2), 9)
+  sensor.change_battery(10)
+  expect sensor.broadcast(10)?.is_question == true
+  sensor.change_battery(11)
+  expect sensor.next_packet(11) is none and sensor.next_packet(12) is not none
+}
+
+test "a drained sensor restarts knowing and owing nothing, and keeps its history" {
+  var sensor = routed_sensor(1)
+  sensor.hear(Broadcast { from: parent, route: costing(2), beacon: [me], is_question: true }, 8)
+  _ = sensor.receive(from_child(0, cost: 2), 9)
+  sensor.change_battery(10)
+  expect sensor.router.switches[1..]
+    == [routing.Switch { at: 10, from: parent, to: none, reason: :restarted }]
+  expect sensor.losses() == [(0, :battery_drained)] and sensor.checks.size == 1
+  expect sensor.drained_at is none and sensor.broadcast(10) is none
+
+  // The old parent's route is no use until the link has worked again.
+  sensor.hear(Broadcast { from: parent, route: costing(2) }, 11)
+  expect sensor.broadcast(31) == Broadcast { from: me, route: none, beacon: [] }
+}
+
+test "a packet that was lost with the battery is queued afresh after a restart" {
+  var sensor = routed_sensor(1)
+  _ = sensor.receive(from_child(0), 9)
+  sensor.change_battery(10)
+  expect sensor.receive(from_child(0), 10)?.is_accepted == true and sensor.queue.parcels.size == 1
+}
+
+test "a sensor with no parent restarts with no switch, and can drain again" {
+  var sensor = Sensor.new(me, defaults, Battery.new(1, 0))
+  sensor.change_battery(10)
+  expect sensor.broadcast(31) is not none
+  expect sensor.router.switches == [] and sensor.drained_at == 31
+}
