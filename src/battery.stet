@@ -1,5 +1,5 @@
 // A sensor's battery. Its charge is counted in transmissions, and listening is free.
-import ./policy { Count, Minute, Percent, max_number }
+import ./policy { Count, Minute, Percent, max_number, minutes_per_day }
 
 pub type Charge = Int where 0 <= it <= max_number
 
@@ -29,6 +29,16 @@ pub fn Battery.is_drained(self) -> Bool { @left == 0 }
 pub fn Battery.is_at_most(self, percent: Percent) -> Bool { @left * 100 <= @capacity * percent }
 
 pub fn Battery.spent_on(self, use: Use) -> Charge { @spent[Int(use)] }
+
+// Returns how many whole days the charge is good for, at its average use since the last change, or
+// else since the run began. There's no forecast if nothing was spent in that time.
+pub fn Battery.days_left(self, now: Minute) -> Int? {
+  (since, charge) = if @changed_at is some(at) { (at, @capacity) } else { (0, @initial) }
+  used = charge - @left
+  if used == 0 { return none }
+  @left.mul_div(now - since, used * minutes_per_day, :floor)
+    else panic("a billion days for each of a billion units of charge fit in an Int")
+}
 
 // Says that this is `before` less one unit of charge, which is booked to this use and no other.
 pub spec fn Battery.has_paid(self, before: Battery, use: Use) -> Bool {
@@ -85,4 +95,21 @@ test "a change fills the battery, and books just what was missing" {
   for now in [2160, 3600] { battery.change(now) }
   expect battery.left == max_number and battery.added == max_number + 1
   expect battery.initial == 0 and battery.spent_on(:beacon) == 1
+}
+
+test "a forecast is rounded down, and goes by the minutes since the last change" {
+  var battery = Battery.new(11, 4)
+  expect battery.days_left(720) is none
+  battery.spend(:beacon)
+  expect battery.days_left(959) == 1 and battery.days_left(960) == 2
+  battery.change(2160)
+  expect battery.days_left(3600) is none
+  battery.spend(:reply)
+  expect battery.days_left(3600) == 10
+}
+
+test "the largest battery has a forecast on the last day of the longest run" {
+  var battery = Battery.new(max_number, max_number)
+  battery.spend(:beacon)
+  expect battery.days_left(max_number * minutes_per_day - 720) == 999_999_998_500_000_000
 }

@@ -1,4 +1,5 @@
-// A forest to simulate: its nodes, their batteries, and their links in each season.
+// A forest to simulate: its nodes, their batteries, their links in each season, and the crew's
+// trips.
 import ./battery { Battery }
 import ./policy { Count, Minute, Percent, Policy, minutes_per_day }
 import ./routing { NodeId }
@@ -12,12 +13,16 @@ pub data Link { a: NodeId, b: NodeId, forward: Percent, back: Percent }
 // A link keeps its chances until a later season sets it again.
 pub data Season { name: Text, first_day: Count, links: List<Link> = [] }
 
+// What the crew is to do on one day.
+pub data Trip { visits: Set<NodeId> = Set() }
+
 pub data Layout {
   days: Count,
   policy: Policy,
   station_name: Text,
-  sites: List<Site>,      // One for each sensor.
-  seasons: List<Season>,  // In order, with the first beginning on day 1.
+  sites: List<Site>,                // One for each sensor.
+  seasons: List<Season>,            // In order, with the first beginning on day 1.
+  trips: Map<Count, Trip> = Map(),  // By day, which may be after the last.
 }
 
 // Sensors are numbered from 1, since the station is 0.
@@ -30,5 +35,7 @@ pub fn Layout.name(self, id: NodeId) -> Str {
 
 // Returns the first minute after the run.
 pub fn Layout.end(self) -> Minute { @days * minutes_per_day }
+
+pub fn Layout.has_trip_in_run(self) -> Bool { @trips.any((day, _) => day <= @days) }
 
 pub fn Season.start(self) -> Minute { (@first_day - 1) * minutes_per_day }

@@ -1,6 +1,6 @@
 // Reads a layout from its text. README.md describes the format.
 import ./battery { Battery, Charge }
-import ./layout { Layout, Link, Season, Site, sensor_id }
+import ./layout { Layout, Link, Season, Site, Trip, sensor_id }
 import ./link { Cost }
 import ./policy { Count, ExtraCost, Percent, Policy, max_extra_cost, max_number }
 import ./routing { NodeId }
@@ -18,6 +18,7 @@ type Draft {
   station_name: Text? = none,
   sites: List<Site> = [],
   seasons: List<Season> = [Season { name: "start", first_day: 1 }],
+  trips: Map<Count, Trip> = Map(),
   has_named_season: Bool = false,
   ids: Map<Text, NodeId> = Map(),
   settings_given: Set<Text> = Set(),
@@ -41,6 +42,7 @@ pub fn parse(text: Str) -> Layout {
       else fail Invalid { line: none, message: "there's no station" },
     sites: draft.sites,
     seasons: draft.seasons,
+    trips: draft.trips,
   }
 }
 
@@ -53,6 +55,11 @@ fn Draft.add(edit self, words: [Str]) {
       and @station_name == old @station_name
       and @sites == old @sites
       and every at in 0..old @seasons.size - 1 { @seasons.get(at) == old @seasons[at] }
+      and every day: Count {
+        if day < (old @seasons)[old @seasons.size - 1].first_day {
+          identical(@trips.get(day), old @trips.get(day))
+        }
+      }
   }
 
   if words.any(word => word.char_list().any(c => c.is_unsafe_to_print())) {
@@ -75,6 +82,7 @@ fn Draft.add(edit self, words: [Str]) {
     ["link", a, b, forward, back] => @add_link(a, b, forward, back)
     ["season", name, day] => @add_season(name, parse_count(day))
     ["set", name, value] => @set(name, value)
+    ["visit", day, _, ..] => @add_visit(@parse_trip_day(day), words[2..])
     [keyword, ..] => fail Mistake { message: "expected {usage(keyword)}" }
   }
 }
@@ -87,7 +95,8 @@ table usage(keyword: Str) -> Str {
   "link"    => "link NAME NAME CHANCE [CHANCE_BACK]"
   "season"  => "season NAME FIRST_DAY"
   "set"     => "set SETTING VALUE"
-  else      => "station, sensor, link, season or set"
+  "visit"   => "visit DAY NAME..."
+  else      => "station, sensor, link, season, set or visit"
 }
 
 fn Draft.add_station(edit self, name: Str) {
@@ -143,6 +152,26 @@ fn Draft.add_season(edit self, name: Str, first_day: Count) {
   }
 
   @has_named_season = true
+}
+
+fn Draft.parse_trip_day(self, word: Str) -> Count {
+  day = parse_count(word)
+  season = @seasons[@seasons.size - 1]
+  if day >= season.first_day { return day }
+  fail Mistake {
+    message: "day {day} is before season {season.name}, which begins on day {season.first_day}",
+  }
+}
+
+fn Draft.add_visit(edit self, day: Count, names: [Str]) {
+  for name in names {
+    id = @find(name)
+    if id == station.id {
+      fail Mistake { message: "{name} is the station, and has no battery" }
+    }
+
+    @trips.get_or_insert(day, Trip {}).visits.add(id)
+  }
 }
 
 fn Draft.set(edit self, name: Str, value: Str) {

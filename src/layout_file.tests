@@ -73,7 +73,7 @@ test "the hop limit is the number of sensors, unless it's set" {
 }
 
 table Slip        | line: Str             | message: Str {
-  keyword         | "tower a"             | "expected station, sensor, link, season or set"
+  keyword         | "tower a"             | "expected station, sensor, link, season, set or visit"
   words           | "sensor oak"          | "expected sensor NAME CAPACITY [CHARGE]"
   second_station  | "station hut"         | "there's already a station"
   same_name       | "sensor lodge 5"      | "there's already a node named lodge"
@@ -87,6 +87,10 @@ table Slip        | line: Str             | message: Str {
   too_likely      | "link fir lodge 101%" | "expected a whole percentage from 0% to 100%, not 101%"
   same_setting    | "set days 3"          | "days is already set"
   unknown_setting | "set speed 3"         | "there's no setting named speed"
+  nobody_visited  | "visit 5"             | "expected visit DAY NAME..."
+  day_zero        | "visit 0 fir"         | "expected a whole number from 1 to 1000000000, not 0"
+  station_visited | "visit 5 fir lodge"   | "lodge is the station, and has no battery"
+  after_the_run   | "visit 201 oak"       | "no node named oak is declared above"
 }
 
 test "a mistake is reported with its line" {
@@ -101,6 +105,20 @@ test "a later season has its own first day and links" {
     and e == Invalid { line: 18, message: "this season has to begin after day 91" }
   expect parse("{sample}\nlink fir x̱áay 5%") fails Invalid(again)
     and again == Invalid { line: 18, message: "fir and x̱áay are already linked in this season" }
+}
+
+test "visits come in any order, and those of one day are one trip" {
+  expect parse("{sample}\nvisit 300 fir\nvisit 91 fir fir\nvisit 91 x̱áay fir").trips
+    == Map.of_pairs([
+      (Count(91), Trip { visits: Set.of([NodeId(1), NodeId(2)]) }),
+      (Count(300), Trip { visits: Set.of([NodeId(2)]) }),
+    ])
+}
+
+test "a trip can't be dated before the season that it's under" {
+  expect parse("{sample}\nvisit 90 fir") fails Invalid(e)
+    and e
+      == Invalid { line: 18, message: "day 90 is before season leaf-out, which begins on day 91" }
 }
 
 expect parse("") fails Invalid { line: none, message: "there's no station" }

@@ -333,6 +333,167 @@ test "a line for the whole run is accepted below a season that begins on day 1" 
   })
 }
 
+test "a visit changes a battery once, and neighbors come back when they hear of it" with scenarios {
+  with_tool(() => {
+    input = "set days 3;set reading-every 720;station s;sensor a 1000 190;sensor b 1000;sensor c 1000;sensor d 1000;link s a 100%;link s b 100%;link a d 100%;link b c 100%;link c d 100%;set margin 0.5;visit 2 a a;visit 2 a"
+    expect run_command("", input: input.replace(";", "\n")).stdout == """
+      4 sensors over 3 days
+      readings                   24
+      delivered                  24
+      queued                      0
+      lost                        0
+      parent switches             5
+      route checks                0
+      battery changes             1
+      data tries per delivery  1.63
+
+      Seasons
+      season  first day  readings  delivered  queued  lost
+      start           1        24         24       0     0
+
+      Battery use, in transmissions
+      sensor  start  added  data  replies  beacons  checks  left  state
+      a         190    885     9        3      144       0   919  91%
+      b        1000      0    15        9      144       0   832  83%
+      c        1000      0     9        3      144       0   844  84%
+      d        1000      0     6        0      144       0   850  85%
+
+      Battery changes
+      day 2 12:00  a: changed, 115 left, good for 2 days
+
+      Routes at the end
+      sensor  parent  hops  cost  learned link  true link
+      a       s          1  1.00          1.00       1.00
+      b       s          1  1.00          1.00       1.00
+      c       b          2  2.00          1.00       1.00
+      d       a          2  2.00          1.00       1.00
+
+      Parent switches
+      day 1 00:31  a: (none) -> s at cost 2.95, found a route
+      day 1 00:32  b: (none) -> s at cost 2.95, found a route
+      day 1 00:33  c: (none) -> b at cost 5.90, found a route
+      day 1 00:34  d: (none) -> c at cost 8.85, found a route
+      day 2 12:01  d: c -> a at cost 2.03, down from 3.03
+
+      Route checks
+      (none)
+
+      Readings
+      day 1 00:01  a: delivered day 1 00:31 in 1 hop
+      day 1 00:02  b: delivered day 1 00:32 in 1 hop
+      day 1 00:03  c: delivered day 1 00:34 in 2 hops
+      day 1 00:04  d: delivered day 1 00:36 in 3 hops
+      day 1 12:01  a: delivered day 1 12:01 in 1 hop
+      day 1 12:02  b: delivered day 1 12:02 in 1 hop
+      day 1 12:03  c: delivered day 1 12:04 in 2 hops
+      day 1 12:04  d: delivered day 1 12:06 in 3 hops
+      day 2 00:01  a: delivered day 2 00:01 in 1 hop
+      day 2 00:02  b: delivered day 2 00:02 in 1 hop
+      day 2 00:03  c: delivered day 2 00:04 in 2 hops
+      day 2 00:04  d: delivered day 2 00:06 in 3 hops
+      day 2 12:01  a: delivered day 2 12:01 in 1 hop
+      day 2 12:02  b: delivered day 2 12:02 in 1 hop
+      day 2 12:03  c: delivered day 2 12:04 in 2 hops
+      day 2 12:04  d: delivered day 2 12:05 in 2 hops
+      day 3 00:01  a: delivered day 3 00:01 in 1 hop
+      day 3 00:02  b: delivered day 3 00:02 in 1 hop
+      day 3 00:03  c: delivered day 3 00:04 in 2 hops
+      day 3 00:04  d: delivered day 3 00:05 in 2 hops
+      day 3 12:01  a: delivered day 3 12:01 in 1 hop
+      day 3 12:02  b: delivered day 3 12:02 in 1 hop
+      day 3 12:03  c: delivered day 3 12:04 in 2 hops
+      day 3 12:04  d: delivered day 3 12:05 in 2 hops
+
+      """
+  })
+}
+
+test "a visit restarts a drained relay, and the readings behind it come home" with scenarios {
+  with_tool(() => {
+    input = "set days 4;set reading-every 720;station s;sensor a 1000 60;sensor b 1000;link s a 100%;link a b 100%;visit 3 a"
+    expect run_command("", input: input.replace(";", "\n")).stdout == """
+      2 sensors over 4 days
+      readings                   16
+      delivered                  14
+      queued                      0
+      lost                        2
+        sensor already dead       2
+      parent switches             6
+      route checks                0
+      battery changes             1
+      data tries per delivery  1.57
+
+      Seasons
+      season  first day  readings  delivered  queued  lost
+      start           1        16         14       0     2
+
+      Battery use, in transmissions
+      sensor  start  added  data  replies  beacons  checks  left  state
+      a          60   1000    14        8      123       0   915  91%
+      b        1000      0     8        0      192       0   800  80%
+
+      Battery changes
+      day 3 12:00  a: changed, drained day 2 01:01
+
+      Routes at the end
+      sensor  parent  hops  cost  learned link  true link
+      a       s          1  1.01          1.01       1.00
+      b       a          2  2.28          1.27       1.00
+
+      Parent switches
+      day 1 00:31  a: (none) -> s at cost 2.95, found a route
+      day 1 00:32  b: (none) -> a at cost 15.90, found a route
+      day 2 11:02  b: a -> (none), the link went down
+      day 3 12:00  a: s -> (none), the sensor restarted
+      day 3 12:31  a: (none) -> s at cost 2.95, found a route
+      day 3 12:32  b: (none) -> a at cost 7.25, found a route
+
+      Route checks
+      (none)
+
+      Readings
+      day 1 00:01  a: delivered day 1 00:31 in 1 hop
+      day 1 00:02  b: delivered day 1 00:33 in 2 hops
+      day 1 12:01  a: delivered day 1 12:01 in 1 hop
+      day 1 12:02  b: delivered day 1 12:03 in 2 hops
+      day 2 00:01  a: delivered day 2 00:01 in 1 hop
+      day 2 00:02  b: delivered day 2 00:03 in 2 hops
+      day 2 12:01  a: lost day 2 12:01 at a, sensor already dead
+      day 2 12:02  b: delivered day 3 12:33 in 2 hops
+      day 3 00:01  a: lost day 3 00:01 at a, sensor already dead
+      day 3 00:02  b: delivered day 3 12:33 in 2 hops
+      day 3 12:01  a: delivered day 3 12:31 in 1 hop
+      day 3 12:02  b: delivered day 3 12:33 in 2 hops
+      day 4 00:01  a: delivered day 4 00:01 in 1 hop
+      day 4 00:02  b: delivered day 4 00:03 in 2 hops
+      day 4 12:01  a: delivered day 4 12:01 in 1 hop
+      day 4 12:02  b: delivered day 4 12:03 in 2 hops
+
+      """
+  })
+}
+
+test "a visit after the last day changes nothing in the report" with scenarios {
+  with_tool(() => {
+    expect run_command("", input: storm + "\nvisit 3 c") == run_command("storm")
+  })
+}
+
+test "the report shows a battery with no forecast, and the latest time that one drained"
+    with scenarios {
+  with_tool(() => {
+    input = "set days 3;set reading-every 2880;set beacon-every 2880;station s;sensor a 1;visit 1 a;visit 2 a"
+    expect run_command("--summary", input: input.replace(";", "\n")).stdout.contains("""
+      a           1      1     0        0        2       0     0  drained day 3 00:01
+
+      Battery changes
+      day 1 12:00  a: changed, drained day 1 00:01
+      day 2 12:00  a: changed, 1 left
+
+      """)
+  })
+}
+
 test "a reader that goes away ends the tool with 141" with scenarios {
   with_tool(() => {
     process = start_command("storm")

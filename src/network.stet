@@ -1,7 +1,9 @@
-// Runs a forest minute by minute. It only carries messages: every decision is a node's own.
-import ./layout { Layout, sensor_id, sensor_index }
+// Runs a forest minute by minute. It only carries messages: every decision is a node's own, or
+// the crew's.
+import ./crew { Job }
+import ./layout { Layout, Trip, sensor_id, sensor_index }
 import ./messages { Broadcast, Packet, Reading, Reply, is_due }
-import ./policy { Minute }
+import ./policy { Minute, minutes_per_day }
 import ./radio { Radio }
 import ./sensor { Sensor }
 import ./station { Station }
@@ -12,6 +14,7 @@ pub type Network {
   pub readonly sensors: List<Sensor>,
   pub readonly radio: Radio,
   pub readonly now: Minute = 0,
+  pub readonly jobs: List<Job> = [],  // By time, and then in the layout's order.
   seasons_begun: Size = 0,
 }
   claim every index, sensor in @sensors { sensor.router.id == sensor_id(index) }
@@ -115,6 +118,11 @@ fn Network.run_minute(edit self) {
     @seasons_begun += 1
   }
 
+  if @now % minutes_per_day == crew.minute_of_day
+      and @layout.trips.get(@now / minutes_per_day + 1) is some(trip) {
+    @send_crew(trip)
+  }
+
   if @station.broadcast(@now) is some(broadcast) { @spread(broadcast) }
   for index in 0..@sensors.size {
     invariant every done in 0..index { @has_taken(done, @now) }
@@ -123,6 +131,14 @@ fn Network.run_minute(edit self) {
   }
 
   @now += 1
+}
+
+fn Network.send_crew(edit self, trip: Trip) {
+  batteries = @sensors.map(sensor => crew.inspect(sensor, @now))
+  for job in crew.plan(trip, batteries, @now) {
+    @sensors[sensor_index(job.sensor)].change_battery(@now)
+    @jobs.push(job)
+  }
 }
 
 fn Network.run_turn(edit self, index: Int) {

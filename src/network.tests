@@ -2,7 +2,7 @@ import random
 import ./forests { Forest }
 import ./layout { Link, Season }
 import ./layout_file
-import ./policy { Policy, minutes_per_day }
+import ./policy { Policy }
 import ./routing { NodeId }
 
 // The nodes that most tests use. Each test adds its own links.
@@ -443,4 +443,12 @@ test "in stands behind weak links, spare links add under 30% to the cost of a de
   expect 100 * whole.transmissions() * bare.station.arrivals.size
     < 130 * bare.transmissions() * whole.station.arrivals.size
   expect 100 * whole.station.arrivals.size >= 90 * bare.station.arrivals.size
+}
+
+test "the crew comes before any node's turn" {
+  // a's readings are due at 00:01, 12:00 and 23:59.
+  network =
+    forest("station s; sensor a 99 0; set days 1; set reading-every 719; link s a 100%; visit 1 a")
+  expect network.sensor(a).queue.losses.map(loss => loss.at) == [1]
+  expect network.station.arrivals.keys().map(reading => reading.taken_at) == [720, 1439]
 }

@@ -1,9 +1,28 @@
 // The lists in the report, with a line for each thing that happened in a run.
+import ./crew { Condition }
 import ./layout { Layout }
 import ./ledger { Entry, Fate }
 import ./network { Network }
 import ./policy { Minute, minutes_per_day }
 import ./routing { Switch }
+
+// Lists each of the crew's jobs.
+pub fn battery_changes<E>(forest: Network, print: fn(Str) fails E) {
+  print("\nBattery changes\n")
+  if forest.jobs.is_empty() { print("(none)\n") }
+  for job in forest.jobs {
+    name = forest.layout.name(job.sensor)
+    print("{clock(job.at)}  {name}: changed, {describe_battery(job.found)}\n")
+  }
+}
+
+fn describe_battery(condition: Condition) -> Text {
+  match condition {
+    :drained(at) => "drained {clock(at)}"
+    :charged(left, none) => "{left} left"
+    :charged(left, some(days)) => "{left} left, good for {days.with_noun("day", "days")}"
+  }
+}
 
 // Lists each change of parent.
 pub fn switches<E>(forest: Network, print: fn(Str) fails E) {

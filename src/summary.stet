@@ -22,6 +22,7 @@ fn totals(forest: Network, entries: [Entry]) -> Text {
 
   rows.push(["parent switches", "{forest.sensors.sum(sensor => sensor.router.switches.size)}"])
   rows.push(["route checks", "{forest.sensors.sum(sensor => sensor.checks.size)}"])
+  if forest.layout.has_trip_in_run() { rows.push(["battery changes", "{forest.jobs.size}"]) }
   tries = forest.sensors.sum(sensor => sensor.battery.spent_on(:data_try))
   delivered = forest.station.arrivals.size
   if delivered > 0 {
@@ -58,26 +59,24 @@ fn seasons(forest: Network, entries: [Entry]) -> Text {
   section("Seasons", rows, [:left, :right, :right, :right, :right, :right])
 }
 
+// The table of battery use, and then the list of changes if the crew came.
 fn batteries(forest: Network) -> Text {
-  var rows: List<List<Text>> = [
-    ["sensor", "start", "data", "replies", "beacons", "checks", "left", "state"],
-  ]
+  has_crew = forest.layout.has_trip_in_run()
+  var heading: List<Text> = ["sensor", "start"]
+  if has_crew { heading.push("added") }
+  var rows: List<List<Text>> = [heading + ["data", "replies", "beacons", "checks", "left", "state"]]
   for sensor in forest.sensors {
     var row: List<Text> = [forest.layout.name(sensor.router.id), "{sensor.battery.initial}"]
+    if has_crew { row.push("{sensor.battery.added}") }
     for use in Use.all { row.push("{sensor.battery.spent_on(use)}") }
     rows.push(row + ["{sensor.battery.left}", battery_state(sensor)])
   }
 
-  section("Battery use, in transmissions", rows, [
-    :left,
-    :right,
-    :right,
-    :right,
-    :right,
-    :right,
-    :right,
-    :left,
-  ])
+  alignments =
+    rows[0].map(title => if title is "sensor" | "state" { Align.left } else { Align.right })
+  var output = section("Battery use, in transmissions", rows, alignments)
+  if has_crew { report.battery_changes(forest, line => output.add(line)) }
+  output
 }
 
 fn battery_state(sensor: Sensor) -> Text {
