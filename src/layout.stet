@@ -13,8 +13,11 @@ pub data Link { a: NodeId, b: NodeId, forward: Percent, back: Percent }
 // A link keeps its chances until a later season sets it again.
 pub data Season { name: Text, first_day: Count, links: List<Link> = [] }
 
+// A battery is due if it's good for fewer than `days` days. At most `spares` of those are changed.
+pub data Round { days: Count, spares: Count? = none }
+
 // What the crew is to do on one day.
-pub data Trip { visits: Set<NodeId> = Set() }
+pub data Trip { visits: Set<NodeId> = Set(), round: Round? = none }
 
 pub data Layout {
   days: Count,

@@ -1,6 +1,6 @@
 // Reads a layout from its text. README.md describes the format.
 import ./battery { Battery, Charge }
-import ./layout { Layout, Link, Season, Site, Trip, sensor_id }
+import ./layout { Layout, Link, Round, Season, Site, Trip, sensor_id }
 import ./link { Cost }
 import ./policy { Count, ExtraCost, Percent, Policy, max_extra_cost, max_number }
 import ./routing { NodeId }
@@ -83,6 +83,9 @@ fn Draft.add(edit self, words: [Str]) {
     ["season", name, day] => @add_season(name, parse_count(day))
     ["set", name, value] => @set(name, value)
     ["visit", day, _, ..] => @add_visit(@parse_trip_day(day), words[2..])
+    ["round", day, days] => @add_round(@parse_trip_day(day), parse_count(days), none)
+    ["round", day, days, spares] =>
+      @add_round(@parse_trip_day(day), parse_count(days), parse_count(spares))
     [keyword, ..] => fail Mistake { message: "expected {usage(keyword)}" }
   }
 }
@@ -96,7 +99,8 @@ table usage(keyword: Str) -> Str {
   "season"  => "season NAME FIRST_DAY"
   "set"     => "set SETTING VALUE"
   "visit"   => "visit DAY NAME..."
-  else      => "station, sensor, link, season, set or visit"
+  "round"   => "round DAY DAYS [SPARES]"
+  else      => "station, sensor, link, season, set, visit or round"
 }
 
 fn Draft.add_station(edit self, name: Str) {
@@ -172,6 +176,15 @@ fn Draft.add_visit(edit self, day: Count, names: [Str]) {
 
     @trips.get_or_insert(day, Trip {}).visits.add(id)
   }
+}
+
+fn Draft.add_round(edit self, day: Count, days: Count, spares: Count?) {
+  edit trip = @trips.get_or_insert(day, Trip {})
+  if trip.round is not none {
+    fail Mistake { message: "there's already a round on day {day}" }
+  }
+
+  trip.round = Round { days, spares }
 }
 
 fn Draft.set(edit self, name: Str, value: Str) {

@@ -73,7 +73,7 @@ test "the hop limit is the number of sensors, unless it's set" {
 }
 
 table Slip        | line: Str             | message: Str {
-  keyword         | "tower a"             | "expected station, sensor, link, season, set or visit"
+  keyword         | "tower a"             | "expected station, sensor, link, season, set, visit or round"
   words           | "sensor oak"          | "expected sensor NAME CAPACITY [CHARGE]"
   second_station  | "station hut"         | "there's already a station"
   same_name       | "sensor lodge 5"      | "there's already a node named lodge"
@@ -91,6 +91,9 @@ table Slip        | line: Str             | message: Str {
   day_zero        | "visit 0 fir"         | "expected a whole number from 1 to 1000000000, not 0"
   station_visited | "visit 5 fir lodge"   | "lodge is the station, and has no battery"
   after_the_run   | "visit 201 oak"       | "no node named oak is declared above"
+  no_days         | "round 5"             | "expected round DAY DAYS [SPARES]"
+  too_many_days   | "round 5 1000000001"  | "expected a whole number from 1 to 1000000000, not 1000000001"
+  no_spares       | "round 5 9 0"         | "expected a whole number from 1 to 1000000000, not 0"
 }
 
 test "a mistake is reported with its line" {
@@ -116,9 +119,15 @@ test "visits come in any order, and those of one day are one trip" {
 }
 
 test "a trip can't be dated before the season that it's under" {
-  expect parse("{sample}\nvisit 90 fir") fails Invalid(e)
+  expect parse("{sample}\n{each("visit 90 fir", "round 90 5")}") fails Invalid(e)
     and e
       == Invalid { line: 18, message: "day 90 is before season leaf-out, which begins on day 91" }
+}
+
+test "a day has at most one round, even after the run" {
+  day = each(91, 201)
+  expect parse("{sample}\nround {day} 30\nvisit {day} fir\nround {day} 60 2") fails Invalid(e)
+    and e == Invalid { line: 20, message: "there's already a round on day {day}" }
 }
 
 expect parse("") fails Invalid { line: none, message: "there's no station" }

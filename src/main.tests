@@ -494,6 +494,151 @@ test "the report shows a battery with no forecast, and the latest time that one 
   })
 }
 
+test "a round's spares go to the neediest, and a visit uses none of them" with scenarios {
+  with_tool(() => {
+    input = "set days 3;station s;sensor a 1000 400;sensor b 1000 260;sensor c 1000 300;sensor d 1000 50;sensor e 1000 150;sensor f 1000 468;sensor g 1000 467;round 2 5 2;visit 2 e;link s a 100%;link s b 100%;link s c 100%;link s d 100%;link s e 100%;link s f 100%;link s g 100%"
+    expect run_command("--summary", input: input.replace(";", "\n")).stdout == """
+      7 sensors over 3 days
+      readings                  504
+      delivered                 485
+      queued                      0
+      lost                       19
+        sensor already dead      19
+      parent switches             9
+      route checks                0
+      battery changes             3
+      data tries per delivery  1.00
+
+      Seasons
+      season  first day  readings  delivered  queued  lost
+      start           1       504        485       0    19
+
+      Battery use, in transmissions
+      sensor  start  added  data  replies  beacons  checks  left  state
+      a         400      0    72        0      144       0   184  18%, nearly drained
+      b         260    848    72        0      144       0   892  89%
+      c         300      0    72        0      144       0    84  8%, nearly drained
+      d          50   1000    53        0      105       0   892  89%
+      e         150    958    72        0      144       0   892  89%
+      f         468      0    72        0      144       0   252  25%
+      g         467      0    72        0      144       0   251  25%
+
+      Battery changes
+      day 2 12:00  a: no spare, 292 left, good for 4 days
+      day 2 12:00  b: changed, 152 left, good for 2 days
+      day 2 12:00  c: no spare, 192 left, good for 2 days
+      day 2 12:00  d: changed, drained day 1 16:04
+      day 2 12:00  e: changed, 42 left, good for 0 days
+      day 2 12:00  g: no spare, 359 left, good for 4 days
+
+      Routes at the end
+      sensor  parent  hops   cost  learned link  true link
+      a       s          1  11.00          1.00       1.00
+      b       s          1   1.00          1.00       1.00
+      c       s          1  11.00          1.00       1.00
+      d       s          1   1.01          1.01       1.00
+      e       s          1   1.00          1.00       1.00
+      f       s          1   1.00          1.00       1.00
+      g       s          1   1.00          1.00       1.00
+
+      """
+  })
+}
+
+test "rounds come in any order, and each forecast runs from the last change" with scenarios {
+  with_tool(() => {
+    input = "set days 12;station s;sensor a 600;sensor b 600 0;link s a 100%;link a b 100%;round 9 4;visit 3 b;season summer 5;round 5 4;round 13 4"
+    expect run_command("--summary", input: input.replace(";", "\n")).stdout == """
+      2 sensors over 12 days
+      readings                  576
+      delivered                 516
+      queued                      0
+      lost                       60
+        sensor already dead      60
+      parent switches             2
+      route checks                0
+      battery changes             4
+      data tries per delivery  1.44
+
+      Seasons
+      season  first day  readings  delivered  queued  lost
+      start           1       192        132       0    60
+      summer          5       384        384       0     0
+
+      Battery use, in transmissions
+      sensor  start  added  data  replies  beacons  checks  left  state
+      a         600    900   516      228      576       0   180  30%
+      b           0   1032   228        0      456       0   348  58%
+
+      Battery changes
+      day 3 12:00  b: changed, drained day 1 00:00
+      day 5 12:00  a: changed, 180 left, good for 1 day
+      day 9 12:00  a: changed, 120 left, good for 1 day
+      day 9 12:00  b: changed, 168 left, good for 2 days
+
+      Routes at the end
+      sensor  parent  hops  cost  learned link  true link
+      a       s          1  1.00          1.00       1.00
+      b       a          2  2.00          1.00       1.00
+
+      """
+  })
+}
+
+test "a round that finds nothing due is still in the report" with scenarios {
+  with_tool(() => {
+    input = "set days 2;station s;sensor a 1000000000;link s a 100%;round 2 30;visit 3 a"
+    expect run_command("--summary", input: input.replace(";", "\n")).stdout == """
+      1 sensor over 2 days
+      readings                   48
+      delivered                  48
+      queued                      0
+      lost                        0
+      parent switches             1
+      route checks                0
+      battery changes             0
+      data tries per delivery  1.00
+
+      Seasons
+      season  first day  readings  delivered  queued  lost
+      start           1        48         48       0     0
+
+      Battery use, in transmissions
+      sensor       start  added  data  replies  beacons  checks       left  state
+      a       1000000000      0    48        0       96       0  999999856  99%
+
+      Battery changes
+      (none)
+
+      Routes at the end
+      sensor  parent  hops  cost  learned link  true link
+      a       s          1  1.00          1.00       1.00
+
+      """
+  })
+}
+
+test "a mistake in a visit or a round is reported with its line" with scenarios {
+  (input, message) = each(
+    (
+      "set days 10;station s;sensor a 1000;link s a 100%;visit 5 a s",
+      "line 5: s is the station, and has no battery",
+    ),
+    (
+      "set days 60;station s;sensor a 20000;link s a 90%;season summer 31;round 31 30;visit 30 a",
+      "line 7: day 30 is before season summer, which begins on day 31",
+    ),
+    (
+      "station s;sensor a 20000;round 10 30;visit 10 a;round 10 60 2",
+      "line 5: there's already a round on day 10",
+    ),
+  )
+  with_tool(() => {
+    expect run_command("", input: input.replace(";", "\n"))
+      == CommandResult { exit_code: 1, stderr: "forest: {message}\n" }
+  })
+}
+
 test "a reader that goes away ends the tool with 141" with scenarios {
   with_tool(() => {
     process = start_command("storm")

@@ -136,7 +136,7 @@ fn Network.run_minute(edit self) {
 fn Network.send_crew(edit self, trip: Trip) {
   batteries = @sensors.map(sensor => crew.inspect(sensor, @now))
   for job in crew.plan(trip, batteries, @now) {
-    @sensors[sensor_index(job.sensor)].change_battery(@now)
+    if job.is_changed { @sensors[sensor_index(job.sensor)].change_battery(@now) }
     @jobs.push(job)
   }
 }

@@ -12,7 +12,8 @@ pub fn battery_changes<E>(forest: Network, print: fn(Str) fails E) {
   if forest.jobs.is_empty() { print("(none)\n") }
   for job in forest.jobs {
     name = forest.layout.name(job.sensor)
-    print("{clock(job.at)}  {name}: changed, {describe_battery(job.found)}\n")
+    outcome = if job.is_changed { "changed" } else { "no spare" }
+    print("{clock(job.at)}  {name}: {outcome}, {describe_battery(job.found)}\n")
   }
 }
 

@@ -22,7 +22,10 @@ fn totals(forest: Network, entries: [Entry]) -> Text {
 
   rows.push(["parent switches", "{forest.sensors.sum(sensor => sensor.router.switches.size)}"])
   rows.push(["route checks", "{forest.sensors.sum(sensor => sensor.checks.size)}"])
-  if forest.layout.has_trip_in_run() { rows.push(["battery changes", "{forest.jobs.size}"]) }
+  if forest.layout.has_trip_in_run() {
+    rows.push(["battery changes", "{forest.jobs.count(job => job.is_changed)}"])
+  }
+
   tries = forest.sensors.sum(sensor => sensor.battery.spent_on(:data_try))
   delivered = forest.station.arrivals.size
   if delivered > 0 {
