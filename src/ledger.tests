@@ -50,7 +50,7 @@ fn loser(id: Int, now: Int) -> Sensor {
 test "in any forest, each reading is listed once, with a fate that the nodes bear out" (
   sample: Forest,
 ) {
-  forest = network.run(sample.layout(), sample.seed)
+  forest = network.run(sample.layout(has_crew: each(false, true)), sample.seed)
   listed = entries(forest)
   expect listed.size == 5 * 3 * 32
     and Set.of(listed.map(entry => entry.reading)).size == listed.size

@@ -260,7 +260,7 @@ test "in any forest that calms down, each route leads home, and a cut-off sensor
 test "in any forest, no data leaves a sensor for two minutes after a check begins" (
   sample: Forest,
 ) {
-  var network = Network.new(sample.layout(), sample.seed)
+  var network = Network.new(sample.layout(has_crew: each(false, true)), sample.seed)
   while network.now < network.layout.end() {
     now = network.now
     tries = network.sensors.map(sensor => sensor.battery.spent_on(:data_try))
@@ -316,7 +316,7 @@ test "in any forest, a parent that was found dead isn't taken back until it work
 }
 
 test "in any forest, the reported switches join up and respect the margin" (sample: Forest) {
-  network = run(sample.layout(), sample.seed)
+  network = run(sample.layout(has_crew: each(false, true)), sample.seed)
   for sensor in network.sensors {
     var parent: NodeId? = none
     for switch in sensor.router.switches {
@@ -451,4 +451,26 @@ test "the crew comes before any node's turn" {
     forest("station s; sensor a 99 0; set days 1; set reading-every 719; link s a 100%; visit 1 a")
   expect network.sensor(a).queue.losses.map(loss => loss.at) == [1]
   expect network.station.arrivals.keys().map(reading => reading.taken_at) == [720, 1439]
+}
+
+test "in any forest, charge rises only at a listed change, and a dead sensor takes no reading" (
+  sample: Forest,
+) {
+  var network = Network.new(sample.layout(has_crew: true), sample.seed)
+  while network.now < network.layout.end() {
+    (now, listed) = (network.now, network.jobs.size)
+    charges = network.sensors.map(sensor => sensor.battery.left)
+    network.run_minute()
+    for index, sensor in network.sensors {
+      id = sensor.router.id
+      is_changed =
+        network.jobs[listed..].any(job => job.sensor == id and job.is_changed and job.at == now)
+      charge: Int = if is_changed { sensor.battery.capacity } else { charges[index] }
+      expect sensor.battery.left <= charge
+      if is_due(id, network.layout.policy.reading_every, now) {
+        expect sensor.queue.losses.any(loss => loss.at == now and loss.cause is :never_taken)
+          == (charge == 0)
+      }
+    }
+  }
 }

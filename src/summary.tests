@@ -6,8 +6,16 @@ fn numbers_in(tables: Str, label: Str) -> List<Int> {
   row.words().filter_map(word => word.to_int())
 }
 
+// Returns the charge that was left at each of the sensor's listed changes.
+fn charges_replaced(tables: Str, name: Str) -> List<Int> {
+  tables.lines().filter_map(line => {
+    (word, _) = (try line.cut_text("  {name}: changed, ").1).cut(' ')
+    if word == "drained" { 0 } else { word.to_int() }
+  })
+}
+
 test "in any forest, the printed readings and tables agree" (sample: Forest) {
-  forest = network.run(sample.layout(), sample.seed)
+  forest = network.run(sample.layout(has_crew: each(false, true)), sample.seed)
   entries = ledger.entries(forest)
   tables = text(forest, entries)
   var listing = ""
@@ -36,9 +44,12 @@ test "in any forest, the printed readings and tables agree" (sample: Forest) {
     ]
   }
 
-  // A battery's row has its start, each use, and what's left.
+  // A battery's row has its start, what any crew added, each use, and what's left.
   for index, supply in sample.supplies {
-    row = numbers_in(tables, "n{index + 1}")
-    expect row[0] == supply.charge and row[1..6].sum() == supply.charge
+    var row = numbers_in(tables, "n{index + 1}")
+    added = if forest.layout.trips.is_empty() { 0 } else { row.remove(1) }
+    expect row[0] == supply.charge and row[1..6].sum() == supply.charge + added
+    expect added
+      == charges_replaced(tables, "n{index + 1}").sum(left => max(supply.charge, 1) - left)
   }
 }

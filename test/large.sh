@@ -5,7 +5,7 @@ set -u
 
 expect_count() {
   count=$(grep -cE "^day .*: ($1) " out || true)
-  [ "$count" = "$2" ] || { echo "expected $2 readings that are $1, but got $count"; exit 1; }
+  [ "$count" = "$2" ] || { echo "expected $2 lines that say $1, but got $count"; exit 1; }
 }
 
 # A grid of 1,024 sensors that's cut off from the station for three days.
@@ -42,3 +42,13 @@ awk 'BEGIN {
 }' > stand
 (ulimit -t 40; "$PROGRAM" stand > out) || { echo "the dense stand failed, or took too long"; exit 1; }
 expect_count 'delivered|queued|lost' $((600 * 24))
+
+# A round on every day of a year, with spares for half of 200 sensors that each drain within a day.
+awk 'BEGIN {
+  print "set days 365\nstation s"
+  for (i = 0; i < 200; i++) print "sensor n" i " 20\nlink s n" i " 100%"
+  for (day = 365; day >= 1; day--) print "round " day " 1000000000 100"
+}' | "$PROGRAM" > out
+expect_count 'delivered|queued|lost' $((200 * 365 * 24))
+expect_count 'changed,' $((100 * 365))
+expect_count 'no spare,' $((100 * 365))
