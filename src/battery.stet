@@ -28,7 +28,7 @@ pub fn Battery.is_drained(self) -> Bool { @left == 0 }
 
 pub fn Battery.is_at_most(self, percent: Percent) -> Bool { @left * 100 <= @capacity * percent }
 
-pub fn Battery.spent_on(self, use: Use) -> Charge { @spent[Int(use)] }
+pub fn Battery.spent_on(self, use: Use) -> Size { @spent[Int(use)] }
 
 // Returns how many whole days the charge is good for, at its average use since the last change, or
 // else since the run began. There's no forecast if nothing was spent in that time.
@@ -112,4 +112,16 @@ test "the largest battery has a forecast on the last day of the longest run" {
   var battery = Battery.new(max_number, max_number)
   battery.spend(:beacon)
   expect battery.days_left(max_number * minutes_per_day - 720) == 999_999_998_500_000_000
+}
+
+test "over several batteries, a use can take more than the largest one holds" {
+  var battery = Battery {
+    ..Battery.new(max_number, max_number),
+    left: 0,
+    spent: [max_number, 0, 0, 0],
+  }
+
+  battery.change(720)
+  battery.spend(:data_try)
+  expect battery.spent_on(:data_try) == max_number + 1
 }
