@@ -14,6 +14,12 @@ pub type Condition = drained(at: Minute) | charged(left: Charge, days: Int?)
 // A battery that was changed, or that was due and got no spare.
 pub data Job { at: Minute, sensor: NodeId, found: Condition, is_changed: Bool }
 
+// The charge that this job gave to a sensor whose battery has this capacity.
+pub spec fn Job.charge_added(self, id: NodeId, capacity: Int) -> Int {
+  if not @is_changed or @sensor != id { return 0 }
+  if @found is :charged(left, _) { capacity - left } else { capacity }
+}
+
 pub fn inspect(sensor: Sensor, now: Minute) -> Condition {
   if sensor.drained_at is some(at) { return :drained(at) }
   :charged(left: sensor.battery.left, days: sensor.battery.days_left(now))
@@ -21,6 +27,14 @@ pub fn inspect(sensor: Sensor, now: Minute) -> Condition {
 
 // Lists the trip's jobs, given each sensor's battery. Both are in the layout's order.
 pub fn plan(trip: Trip, batteries: [Condition], now: Minute) -> List<Job> {
+  claim every job in result {
+    job.at == now and batteries.get(Int(job.sensor) - 1) == job.found
+  }
+
+  claim every later in 0..result.size {
+    every earlier in 0..later { result[earlier].sensor < result[later].sensor }
+  }
+
   is_changed = choose(trip, batteries)
   var jobs = List<Job>()
   for index, found in batteries {

@@ -5,7 +5,7 @@ import ./policy { Count, Minute, Percent, Policy, minutes_per_day }
 import ./routing { NodeId }
 import ./station
 
-pub data Site { name: Text, battery: Battery }
+pub data Site { name: Text, battery: Battery } where battery.changed_at is none
 
 // The chance that a transmission gets from a to b, and from b to a.
 pub data Link { a: NodeId, b: NodeId, forward: Percent, back: Percent }

@@ -29,6 +29,12 @@ pub type Network {
     every parcel in sensor.queue.passed_on { @has_had(parcel.reading, parcel.hops + 1) }
   }
 
+  // All the charge that a battery has gained is what was missing from it at its listed changes.
+  claim every sensor in @sensors {
+    sensor.battery.added
+      == @jobs.sum(job => job.charge_added(sensor.router.id, sensor.battery.capacity))
+  }
+
 // The reading is at the station, in a queue or in a log of losses.
 pub spec fn Network.accounts_for(self, reading: Reading) -> Bool {
   @station.arrivals.has(reading) or any sensor in @sensors { sensor.queue.accounts_for(reading) }
@@ -79,6 +85,20 @@ spec fn Network.has_taken(self, index: Int, taken_at: Minute) -> Bool {
   }
 }
 
+spec fn Network.lists_change(self, index: Int, at: Minute) -> Bool {
+  any job in @jobs {
+    job.is_changed and Int(job.sensor) == index + 1 and job.at == at
+  }
+}
+
+spec fn Network.has_gained_no_charge(self, before: Network) -> Bool {
+  @jobs == before.jobs
+    and @sensors.size == before.sensors.size
+    and every index, sensor in @sensors {
+      sensor.battery.left <= before.sensors[index].battery.left
+    }
+}
+
 // Returns the forest as it stands at the end of the layout's last day.
 pub fn run(layout: Layout, seed: Int) -> Network {
   claim terminates
@@ -113,6 +133,11 @@ fn Network.new(layout: Layout, seed: Int) -> Network {
 fn Network.run_minute(edit self) {
   claim @now == old @now + 1 and @layout == old @layout and @sensors.size == old @sensors.size
 
+  // Charge only rises in a minute for which its change is listed.
+  claim every index, sensor in @sensors {
+    sensor.battery.left <= old @sensors[index].battery.left or @lists_change(index, old @now)
+  }
+
   if @layout.seasons.get(@seasons_begun) is some(season) and season.start() == @now {
     for link in season.links { @radio.set_link(link) }
     @seasons_begun += 1
@@ -134,6 +159,11 @@ fn Network.run_minute(edit self) {
 }
 
 fn Network.send_crew(edit self, trip: Trip) {
+  claim @has_had_all_of(old self)
+  claim every index, sensor in @sensors {
+    identical(sensor, old @sensors[index]) or @lists_change(index, @now)
+  }
+
   batteries = @sensors.map(sensor => crew.inspect(sensor, @now))
   for job in crew.plan(trip, batteries, @now) {
     if job.is_changed { @sensors[sensor_index(job.sensor)].change_battery(@now) }
@@ -143,6 +173,7 @@ fn Network.send_crew(edit self, trip: Trip) {
 
 fn Network.run_turn(edit self, index: Int) {
   claim @has_had_all_of(old self) and @has_taken(index, @now)
+  claim @has_gained_no_charge(old self)
 
   // Only what a sensor offers goes on the air, and each try is paid for.
   claim before Network.spread(_, sent) {
@@ -175,6 +206,7 @@ fn Network.make_try(edit self, index: Int, packet: Packet) {
   proved require 0 <= index < @sensors.size
     and @sensors[index].queue.parcels.first() == packet.parcel
   claim @has_had_all_of(old self)
+  claim @has_gained_no_charge(old self)
   claim @sensors[index].battery.left < old @sensors[index].battery.left
 
   reply = @exchange(packet)
@@ -183,6 +215,7 @@ fn Network.make_try(edit self, index: Int, packet: Packet) {
 
 fn Network.spread(edit self, broadcast: Broadcast) {
   claim @has_had_all_of(old self)
+  claim @has_gained_no_charge(old self)
 
   for id in @radio.listeners(broadcast.from) {
     if id == station.id {
