@@ -2,6 +2,7 @@
 import ./policy { Count, Minute, Percent, max_number, minutes_per_day }
 
 pub type Charge = Int where 0 <= it <= max_number
+pub type Days = Int where it >= 0
 
 // What a transmission was for.
 pub type Use = data_try | reply | beacon | route_check
@@ -32,7 +33,14 @@ pub fn Battery.spent_on(self, use: Use) -> Size { @spent[Int(use)] }
 
 // Returns how many whole days the charge is good for, at its average use since the last change, or
 // else since the run began. There's no forecast if nothing was spent in that time.
-pub fn Battery.days_left(self, now: Minute) -> Int? {
+pub fn Battery.days_left(self, now: Minute) -> Days? {
+  spec minutes = now - (@changed_at else 0)
+  spec spent = (if @changed_at is none { @initial } else { @capacity }) - @left
+  claim (result is none) == (spent == 0)
+  claim if result is some(days) {
+    days * spent * 24 * 60 <= @left * minutes < (days + 1) * spent * 24 * 60
+  }
+
   (since, charge) = if @changed_at is some(at) { (at, @capacity) } else { (0, @initial) }
   used = charge - @left
   if used == 0 { return none }
