@@ -50,6 +50,17 @@ pub fn plan(trip: Trip, batteries: [Condition], now: Minute) -> List<Job> {
   is_changed = choose(trip, batteries)
   var jobs = List<Job>()
   for index, found in batteries {
+    invariant every job in jobs { Int(job.sensor) <= index }
+    invariant every later in 0..jobs.size {
+      every earlier in 0..later { jobs[earlier].sensor < jobs[later].sensor }
+    }
+
+    invariant every done in 0..index {
+      if is_changed[done] or needs_spare(trip, batteries, done) {
+        any job in jobs { Int(job.sensor) == done + 1 }
+      }
+    }
+
     if is_changed[index] or is_due(trip, index, found) {
       jobs.push(Job { at: now, sensor: sensor_id(index), found, is_changed: is_changed[index] })
     }
