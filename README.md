@@ -3,7 +3,7 @@
 Simulates soil moisture sensors that pass their readings to a station over unreliable radio links. Each sensor learns how many tries its links take, adds its neighbors' advertised costs, and picks a parent. From a layout, batteries and seasonal link changes, the command reports parent switches, battery use and the fate of every reading.
 
     stet build -o tmp/forest
-    tmp/forest examples/watershed.txt --summary    # just the tables
+    tmp/forest examples/watershed.txt --summary    # just the tables and any battery changes
     tmp/forest examples/watershed.txt --seed 2     # and each switch, route check and reading
 
 With no file, it reads the layout from standard input. It exits with 1 for a mistake in the layout, 2 for a wrong option or a file that can't be read, and 3 if the report couldn't be written. A year of 100 sensors takes about 100 MB, and from 3 seconds if each has four neighbors to 25 if they all hear each other.
@@ -19,6 +19,8 @@ With no file, it reads the layout from standard input. It exits with 1 for a mis
     link fir oak 95%
     season leaf-out 30         # the links below change on day 30
     link lodge oak 30%
+    visit 45 oak               # a crew changes oak's battery on day 45
+    round 60 30 2              # and on day 60, up to 2 that are good for fewer than 30 days
 
 Declare a node before you link it, and list the seasons in order. A link stays as it is until a later season sets it again, and `0%` cuts it. `set`, `sensor` and `station` lines apply to the whole run, so they're refused below a season that begins after day 1.
 
@@ -36,6 +38,23 @@ Declare a node before you link it, and list the seasons in order. A link stays a
 | `tries` | 30 | Unanswered tries in a row before a reading is given up |
 | `max-hops` | the number of sensors | A longer route is refused as having too many hops, which ends any loop. Sensors that are cut off spend charge until they've counted up to it, so in a large forest, set it a little above the longest real route |
 
+## Changing batteries
+
+- `visit DAY NAME...` changes the batteries of one or more sensors that are declared above.
+- `round DAY DAYS [SPARES]` changes those that are due, meaning good for fewer than DAYS days. With SPARES it changes at most that many: drained ones first, then those good for the fewest days, with ties in the layout's order. It leaves out the sensors that a visit names that day, and they use none of its spares.
+
+These lines may come in any order of days, but can't be dated before the season that they're under, and a day has at most one round. The crew works at 12:00, and changes a battery at most once a day.
+
+A battery is good for its charge left divided by its average daily use since its last change, or since the run began, rounded down to whole days. A drained one is good for 0 days. One that has charge and has spent none has no forecast, and is never due.
+
+A change brings the charge up to the sensor's capacity. A sensor that still had charge keeps its readings, its parent and all that it knows. A drained one restarts knowing nothing, as on day 1, and what it lost stays lost.
+
+If a visit or a round falls within the run, the report counts the changes, shows the charge `added` to each sensor, and describes each old battery that was changed, or was due and got no spare:
+
+    day 2 12:00  a: no spare, 292 left, good for 4 days
+    day 2 12:00  b: changed, 90 left, good for 1 day
+    day 2 12:00  c: changed, drained day 1 16:04
+
 ## What a sensor does
 
 - **It learns its links.** A try counts only if the packet and its reply both get through. Beacons echo the beacons that their sender heard, so links that carry no data are measured too. A link's cost follows about its last 64 tries. On a weak link, one that keeps taking more than four, those hold too few answers, so its cost follows all the tries of about the last 64 beacon periods, until the recent ones show that it has changed.
@@ -45,11 +64,11 @@ Declare a node before you link it, and list the seasons in order. A link stays a
 
 A reading ends up delivered, queued, or lost because a queue was full, it ran out of tries, the battery holding it drained, or its sensor was already dead.
 
-The nodes' rules are in src/sensor.stet, src/routing.stet, src/link.stet and src/station.stet. They know only the messages that src/network.stet carries between them.
+The nodes' rules are in src/sensor.stet, src/routing.stet, src/link.stet and src/station.stet. They know only the messages that src/network.stet carries between them. The crew's rules are in src/crew.stet.
 
 ## How sure it is
 
-**Proved for one sensor,** whatever messages it gets. Costs here are its own estimates.
+**Proved for one sensor,** whatever messages it gets. Costs here are its own estimates. A restart ends any route check, wait or answer that's owed, and the sensor then holds no data.
 - It leaves a working parent only for an improvement greater than the margin. If any neighbor would work as a parent, it has a working one, and none beats that by more than the margin.
 - A new parent is the cheapest, and of equally cheap ones, the first that was heard.
 - Each change of parent is logged with its time and cost, and a reason that's true of what the sensor knew. The reason is a loop only if the parent's own parent was this sensor, and too many hops only if nothing else was wrong with the route.
@@ -61,16 +80,22 @@ The nodes' rules are in src/sensor.stet, src/routing.stet, src/link.stet and src
 - The reason that it logs for losing a reading is true: its queue was full, the tries ran out, its battery drained just then, or it was already dead.
 - It accepts a packet only if it has queued that copy, now or earlier, and refuses one only if its queue is full.
 - Each broadcast, try and reply takes one unit of charge and is booked to its use. Nothing else takes any, and a drained sensor sends nothing.
+- Only a change adds charge, and it fills the battery exactly. The charge is never above capacity, and start plus added equals transmissions plus what's left.
+- A change alters nothing but the battery of a sensor that has charge. A drained one forgets its links, routes and remembered packets, logs the loss of any parent, and keeps its logs.
+- A battery's forecast is the one described above.
+
+**Proved for one trip of the crew,** given each battery's charge and forecast: it picks each battery that's named, and as many of those that are due as it has spares for, in the order above, and no others. Its list has each of those once, in the layout's order, along with the due ones that got no spare.
 
 **Proved for the whole forest,** whatever the radio loses:
-- Each reading that was due is at the station, in a queue or in a log of losses, even after lost replies, repeats and loops.
+- Each reading that was due is at the station, in a queue or in a log of losses, even after lost replies, repeats, loops and restarts.
 - The ledger that the report is written from has each of those readings once, and no others. A reading is delivered if a copy arrived, else queued at a sensor that holds it, and else lost with its latest loss.
+- A sensor's charge only rises in a minute for which its change is listed, and its `added` is the sum of capacity less charge left over its listed changes.
 - The station only records a reading when it's handed a packet that holds it, with that time and its hops.
 - In its turn, a sensor puts on the air only what its rules offer, and pays for each try. The simulation reaches the end of the last day without looping forever.
 
-The proofs are about runs that finish: they don't rule out running out of memory, or a failed run-time check. Those above begin with a layout that has been read, and stop at the ledger and the sensors' logs.
+The proofs are about runs that finish: they don't rule out running out of memory, or a failed run-time check. Those above begin with a layout that has been read, and stop at the ledger, the sensors' logs and the crew's list.
 
-**Proved for a layout:** a line below a season that begins after day 1 can't change the settings, the nodes or an earlier season.
+**Proved for a layout:** a line below a season that begins after day 1 can't change the settings, the nodes, an earlier season or the crew's work before that season.
 
 **Checked by the compiler:** nothing uses the clock or real randomness, and only src/main.stet does input and output, so a layout and a seed decide the report.
 
@@ -85,4 +110,5 @@ The proofs are about runs that finish: they don't rule out running out of memory
 - That loops end. This is tried on rings of 3 to 21 sensors that are cut off, and on generated forests of five whose links stop changing.
 - That the surcharge makes a forest's traffic go around a nearly drained relay, and that the relay is still used if it's the only way.
 - That each node gets the layout's settings and battery, and the right time, and that the radio carries each message to the right nodes, by the layout's chances and seasons.
+- That the crew comes at 12:00 on the layout's days, before any node's turn, goes by each battery's own forecast, and carries out its whole list.
 - The rest of the reading of layouts, and the report's wording and tables.
