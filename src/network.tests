@@ -460,6 +460,7 @@ test "in any forest, charge rises only at a listed change, and a dead sensor tak
   while network.now < network.layout.end() {
     (now, listed) = (network.now, network.jobs.size)
     charges = network.sensors.map(sensor => sensor.battery.left)
+    replies = network.sensors.map(sensor => sensor.battery.spent_on(:reply))
     network.run_minute()
     for index, sensor in network.sensors {
       id = sensor.router.id
@@ -468,8 +469,12 @@ test "in any forest, charge rises only at a listed change, and a dead sensor tak
       charge: Int = if is_changed { sensor.battery.capacity } else { charges[index] }
       expect sensor.battery.left <= charge
       if is_due(id, network.layout.policy.reading_every, now) {
-        expect sensor.queue.losses.any(loss => loss.at == now and loss.cause is :never_taken)
-          == (charge == 0)
+        if sensor.queue.losses.any(loss => loss.at == now and loss.cause is :never_taken) {
+          // Before its turn, a sensor can only have spent its charge on replies.
+          expect sensor.battery.spent_on(:reply) - replies[index] == charge
+        } else {
+          expect charge > 0
+        }
       }
     }
   }
