@@ -1,7 +1,7 @@
 # Notes
 
 ## Open questions about the spec
-- **May a restarted sensor use an echo of a beacon that it sent before it drained?** Here it may, since the echo is a message that it hears after the restart. So a sensor that drained within a beacon period of its change can find a route at its first beacon, where on day 1 it takes two.
+- **May a restarted sensor use an echo of a beacon that it sent before it drained?** Here it may, since the echo is a message that it hears after the restart. So a sensor that drained within a beacon period of its change can find a route at its first beacon, where on day 1 it takes two. If the link was cut in between, the sensor has to find that out again.
 
 ## Rules that must always hold
 1. A sensor leaves a working parent only for an improvement greater than the margin.
@@ -22,7 +22,7 @@
 - A link is unusable until it has worked in both directions. Its estimate follows roughly the last 64 tries, so an idle link's recovery takes a day or two to show.
 - A link is weak once it has seemed to take more than four tries at 20 answers in a row. Its cost then follows all the tries of roughly the last 64 beacon periods, so a small change takes days to show, and about a week if the link was busy and is now idle. It goes back to its last 64 tries when those look good, or are too far from its cost to be chance.
 - Good spare links mustn't drain a stand behind a weak link. Twelve sensors that hear each other at 90%, behind one 20% link, take at most 300,000 transmissions in 30 days and deliver 95% of their readings. A weak link that clears to 100% is taken within two days.
-- A beacon counts as a try when the next one is sent. If the link's latest data try in between went unanswered, an echo doesn't end that run of misses. So a link that was found dead only comes back by a beacon that's sent afterward.
+- A beacon counts as a try when the next one is sent. If the link's latest data try in between went unanswered, an echo doesn't end that run of misses. So, short of a restart, a link that was found dead only comes back by a beacon that's sent afterward.
 - A parent stops working when a run of tries goes unanswered that's ten times the link's learned cost (at least 20 tries, at most 200), or it advertises no route, or its route comes back through the sensor or would have more than `max-hops` hops. A sensor leaves such a parent whatever the margin. A poor link's run is longer than one reading's 30 tries, so when one is cut, up to six readings are lost before it counts as down.
 - A sensor can't see a loop through three or more sensors, so one that's ended by `max-hops` is reported as too many hops.
 - With `max-hops` set too low, a relay can take a cheaper but longer route that leaves its children with none.

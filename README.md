@@ -106,7 +106,7 @@ The proofs are about runs that finish: they don't rule out running out of memory
 - That a stand behind weak links stays calm. In drawn stands of 8 to 30 sensors behind links of 18% to 35%, spare links add under 30% to the transmissions for each delivery. They add more where the links are weaker still, or where dozens of sensors each have a weak link of their own.
 - That a weak link's cost holds steady and still follows the seasons, and that a good link that fades or is cut is judged by its last 64 tries.
 - That beacons go out on time, and that the station echoes them and advertises a cost of 0.
-- That a parent which was found dead isn't taken back until the link has really worked again.
+- That a parent which was found dead isn't taken back until the link has really worked again, unless a restart makes the sensor forget that.
 - That loops end. This is tried on rings of 3 to 21 sensors that are cut off, and on generated forests of five whose links stop changing.
 - That the surcharge makes a forest's traffic go around a nearly drained relay, and that the relay is still used if it's the only way.
 - That each node gets the layout's settings and battery, and the right time, and that the radio carries each message to the right nodes, by the layout's chances and seasons.
