@@ -1,7 +1,7 @@
 # Notes
 
 ## Open questions about the spec
-- **May a restarted sensor use an echo of a beacon that it sent before it drained?** Here it may, since the echo is a message that it hears after the restart. So a sensor that drained within a beacon period of its change can find a route at its first beacon, where on day 1 it takes two. If the link was cut in between, the sensor has to find that out again.
+- **May a sensor send during a route check, to make room?** Here it may not. The ticket has it send "right away", but doesn't name route checks, and emptying its queue would forward the very packet that began the check, against rule 3. So a reading that's due at a full queue during a check is lost as "queue full" with no try, though the sensor has charge and a parent. As before, a check holds all data, since it's the route that's in doubt. Letting the readings ahead of that packet go would save some new ones, but could send the old ones into a loop.
 
 ## Rules that must always hold
 1. A sensor leaves a working parent only for an improvement greater than the margin.
@@ -14,6 +14,8 @@
 8. The reason given for each switch is true. A route is "a loop" when the parent's own parent is this sensor, whatever the hops, and "had too many hops" when it's refused only for its hops.
 9. A sensor knows only what its own tries and the messages that it hears tell it.
 10. Charge never comes from nowhere. It rises only at a listed change, never above capacity, and each sensor's start plus added equals its transmissions plus what's left.
+11. A sensor with charge and a parent tries to send before it loses a reading to a full queue, unless it's in a route check. Rule 3 comes first.
+12. A queue never holds more than its size, and no reading is thrown out just to make room.
 
 ## Other rules that a user would notice
 - A data try, a reply, a beacon and a route check's question or answer each take one unit of charge. Listening and measuring are free, and the station never runs down.
@@ -34,6 +36,7 @@
 - Packets that arrive before a route check's question has been asked share that check, and only the first is listed.
 - A reading gets no fresh tries with a new parent. The 20 that it takes to find one link dead leave 10 for the next, so a sensor that loses two links at once loses a reading too.
 - A relay accepts a packet with its last unit of charge, and loses that reading with the rest of its queue.
+- A reading that finds room when it's due is taken before the sensor sends anything. One that finds the queue full waits while the sensor broadcasts and tries to send, and is taken as soon as a try leaves room, even by running out of tries. It's lost as "queue full" if the turn ends with no room, and as "sensor already dead" if the sensor drains first, even on the try that makes room.
 - A relay with a full queue refuses a packet, and its sender tries again in the next minute. So "queue full" only ever loses a sensor's own new reading.
 - A lost reply can leave two copies of a reading. It's delivered if either arrives, else queued if either is held, and else lost with the last copy. If two sensors hold it, or lost it in the same minute, the report names the later one in the layout.
 - The readings that a dead sensor would have taken are listed as lost.
@@ -41,6 +44,7 @@
 - A visit changes even a full battery. That adds nothing, but is listed and counted, and starts the battery's average again.
 - A round covers every sensor, even one that's declared below it. It compares forecasts in whole days, and takes drained batteries in the layout's order, whenever they drained.
 - A restarted sensor has no links, routes, remembered packets, waits, or questions and answers owed. Its reading and beacon times stay the same, its lost copies stay lost, and the report keeps its history.
+- A restarted sensor may use an echo of a beacon that it sent before it drained. So one that drained within a beacon period of its change can find a route at its first beacon, where on day 1 it takes two. If the link was cut in between, it has to find that out again.
 - The parent that a sensor had when it drained stops working at the restart. That switch is listed as "the sensor restarted", in the layout's order among the other switches of its minute.
 - `battery changes` doesn't count the batteries that got no spare.
 - A reading counts toward the season that it was due in. A season that begins after the last day is ignored, and the time before the first one is called "start".
