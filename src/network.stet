@@ -187,11 +187,22 @@ fn Network.run_turn(edit self, index: Int) {
   claim Network.spread.calls.size <= 1
   claim Network.exchange.calls.size == Sensor.finish_try.calls.size
 
-  if is_due(sensor_id(index), @layout.policy.reading_every, @now) {
+  is_reading_due = is_due(sensor_id(index), @layout.policy.reading_every, @now)
+  needs_room = is_reading_due and @sensors[index].queue.is_full()
+  if is_reading_due and not needs_room { @sensors[index].take_reading(@now) }
+  if @sensors[index].broadcast(@now) is some(broadcast) { @spread(broadcast) }
+
+  // The reading waits until there's room, or the sensor can send no more. A sensor in a route check
+  // offers no packet even now, since its queue may hold the one that began the check.
+  if needs_room {
+    while @sensors[index].queue.is_full() and @sensors[index].next_packet(@now) is some(packet) {
+      decreases @sensors[index].battery.left
+
+      @make_try(index, packet)
+    }
+
     @sensors[index].take_reading(@now)
   }
-
-  if @sensors[index].broadcast(@now) is some(broadcast) { @spread(broadcast) }
 
   // This ends soon, since each parcel has a limited number of tries, and none arrives meanwhile.
   while @sensors[index].next_packet(@now) is some(packet) {

@@ -461,6 +461,7 @@ test "in any forest, charge rises only at a listed change, and a dead sensor tak
     (now, listed) = (network.now, network.jobs.size)
     charges = network.sensors.map(sensor => sensor.battery.left)
     replies = network.sensors.map(sensor => sensor.battery.spent_on(:reply))
+    held = network.sensors.map(sensor => sensor.queue.parcels.size)
     network.run_minute()
     for index, sensor in network.sensors {
       id = sensor.router.id
@@ -470,12 +471,36 @@ test "in any forest, charge rises only at a listed change, and a dead sensor tak
       expect sensor.battery.left <= charge
       if is_due(id, network.layout.policy.reading_every, now) {
         if sensor.queue.losses.any(loss => loss.at == now and loss.cause is :never_taken) {
-          // Before its turn, a sensor can only have spent its charge on replies.
-          expect sensor.battery.spent_on(:reply) - replies[index] == charge
+          // Before its turn, a sensor can only have spent its charge on replies. In its turn, it
+          // only sends first if its queue is full, and at most one reading leaves before it drains.
+          replied = sensor.battery.spent_on(:reply) - replies[index]
+          if replied != charge {
+            expect sensor.drained_at == now and held[index] + replied >= sensor.queue.capacity
+            expect sensor.queue.losses.count(
+              loss => loss.at == now and loss.cause is :battery_drained
+            ) >= sensor.queue.capacity - 1
+          }
         } else {
           expect charge > 0
         }
       }
     }
   }
+}
+
+test "a sensor in a route check doesn't forward the packet to make room" {
+  text = "station s; sensor a 9999; sensor b 9999; set reading-every 1; set queue 1; link s a 100%"
+  var network = Network.new(layout_file.parse(text.replace(";", "\n")), 1)
+  while network.now < 100 { network.run_minute() }
+  suspect = Reading { origin: b, taken_at: 99 }
+  route = routing.Route { cost: 0.5, hops: 2, parent: a }
+  packet = Packet { from: b, to: a, route, parcel: messages.Parcel { reading: suspect, hops: 0 } }
+  expect network.sensors[0].receive(packet, 99)?.is_accepted == true
+  logged = network.sensor(a).queue.losses.size
+  while network.now < 105 { network.run_minute() }
+
+  expect network.sensor(a).queue.losses[logged..].map(loss => (loss.at, loss.cause))
+    == [(100, :queue_full), (101, :queue_full)]
+  expect network.station.arrivals.get(suspect)?.at == 102
+  expect network.station.arrivals.get(Reading { origin: a, taken_at: 102 })?.at == 102
 }
