@@ -504,3 +504,40 @@ test "a sensor in a route check doesn't forward the packet to make room" {
   expect network.station.arrivals.get(suspect)?.at == 102
   expect network.station.arrivals.get(Reading { origin: a, taken_at: 102 })?.at == 102
 }
+
+// Says whether a route check held the sensor's data at its turn in this minute. One that a later
+// node's packet began has its question a minute later.
+fn was_checking(sensor: Sensor, now: Minute) -> Bool {
+  sensor.checks.last_items(4).any(check => {
+    asked_at = if check.sender < sensor.router.id { check.at } else { check.at + 1 }
+    asked_at <= now < asked_at + 2
+  })
+}
+
+test "in any crowded forest, a sensor tries to make room, unless it's checking its route" (
+  sample: Forest,
+) {
+  plan = sample.layout(has_crew: true)
+  policy = Policy { ..plan.policy, reading_every: 3, queue_size: each(1, 3) }
+  var network = Network.new(Layout { ..plan, policy }, sample.seed)
+  while network.now < network.layout.end() {
+    now = network.now
+    tries = network.sensors.map(sensor => sensor.battery.spent_on(:data_try))
+    network.run_minute()
+    for index, sensor in network.sensors {
+      has_tried = sensor.battery.spent_on(:data_try) > tries[index]
+      expect sensor.queue.parcels.size <= policy.queue_size
+      if was_checking(sensor, now) {
+        expect not has_tried
+      } else if sensor.queue.losses.last() is some(loss)
+          and loss.at == now
+          and loss.cause is :queue_full {
+        // A later node's turn may have given it a parent.
+        expect has_tried
+          or sensor.router.parent is none
+          or sensor.router.switches.last_items(5)
+            .any(switch => switch.at == now and switch.from is none)
+      }
+    }
+  }
+}

@@ -32,6 +32,19 @@ link s a 100%
 LAYOUT
 expect_count delivered $((200 * 1440))
 
+# The same with a queue that has filled by then. Only the readings before its route is found are lost.
+"$PROGRAM" > out <<LAYOUT
+set days 200
+set reading-every 1
+set queue 100000
+station s
+sensor a 1000000000
+season thaw 199
+link s a 100%
+LAYOUT
+expect_count delivered $((100000 + 2 * 1440 - 31))
+expect_count lost $((198 * 1440 + 31 - 100000))
+
 # One stand of 600 sensors that all hear each other. It takes about 5 seconds of CPU time.
 awk 'BEGIN {
   print "set days 1\nstation n0"
