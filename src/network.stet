@@ -187,6 +187,31 @@ fn Network.run_turn(edit self, index: Int) {
   claim Network.spread.calls.size <= 1
   claim Network.exchange.calls.size == Sensor.finish_try.calls.size
 
+  // A reading that's due is taken or lost just once, and nothing is sent first if it has room.
+  spec has_reading = is_due(sensor_id(index), old @layout.policy.reading_every, old @now)
+  claim Sensor.take_reading.calls.size == if has_reading { 1 } else { 0 }
+  claim before Sensor.broadcast(sensor, _) {
+    not has_reading or Sensor.take_reading called or sensor.queue.is_full()
+  }
+
+  claim before Sensor.next_packet(sensor, _) {
+    Sensor.broadcast called
+      and (not has_reading or Sensor.take_reading called or sensor.queue.is_full())
+  }
+
+  // A full queue only loses it after any beacon, and then only if the sensor has no parent, is in
+  // a route check, or has just been refused.
+  claim before Sensor.take_reading(sensor, _) {
+    not sensor.queue.is_full()
+      or (Sensor.broadcast called
+        and (sensor.router.parent is none
+          or sensor.is_checking(old @sensors[index], old @now)
+          or (last Network.exchange returned some(reply) and not reply.is_accepted)))
+  }
+
+  // The sensor sends all that it can, including the new reading.
+  claim @sensors[index].next_packet(@now) is none
+
   is_reading_due = is_due(sensor_id(index), @layout.policy.reading_every, @now)
   needs_room = is_reading_due and @sensors[index].queue.is_full()
   if is_reading_due and not needs_room { @sensors[index].take_reading(@now) }
@@ -196,6 +221,9 @@ fn Network.run_turn(edit self, index: Int) {
   // offers no packet even now, since its queue may hold the one that began the check.
   if needs_room {
     while @sensors[index].queue.is_full() and @sensors[index].next_packet(@now) is some(packet) {
+      invariant @now >= @sensors[index].wait_end()
+        or @sensors[index].is_checking(old @sensors[index], @now)
+        or (last Network.exchange returned some(reply) and not reply.is_accepted)
       decreases @sensors[index].battery.left
 
       @make_try(index, packet)

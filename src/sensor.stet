@@ -114,6 +114,14 @@ pub spec fn Sensor.has_sent_nothing(self, before: Sensor) -> Bool {
       or @queue.parcels[0] == before.queue.parcels[0])
 }
 
+pub spec fn Sensor.wait_end(self) -> Minute { @paused_until }
+
+// Says that a route check holds the sensor's data in the turn that it began as `before`. A wait
+// that lasts into a turn follows a question, since a refusal's ends with its own minute.
+pub spec fn Sensor.is_checking(self, before: Sensor, now: Minute) -> Bool {
+  @owes_question or before.owes_question or now < before.paused_until
+}
+
 // Says that the loss's cause is what happened in the step from `before` to now.
 spec fn Sensor.bears_out(self, loss: Loss, before: Sensor) -> Bool {
   is_new = loss.reading.origin == @router.id and loss.reading.taken_at == loss.at
