@@ -61,10 +61,11 @@ If a visit or a round falls within the run, the report counts the changes, shows
 - **It picks the cheapest parent,** and leaves a working one only for an improvement greater than the margin.
 - **It checks its route** when a packet comes from its own parent, or from a node that claims a cost no higher than its own. It holds all data, asks its neighbors for their routes, and goes on two minutes later.
 - **It holds readings** while it has no route, or its parent's queue is full.
+- **It makes room** when a reading is due and its queue is full. It sends any beacon that's due, passes on what it holds, oldest first, and takes the reading as soon as a try leaves room. The reading is lost to the full queue if the turn ends with no room made, and the sensor counts as already dead if it drains first. **A route check comes first:** a sensor that's in one sends no data, so it can't make room.
 
 A reading ends up delivered, queued, or lost because a queue was full, it ran out of tries, the battery holding it drained, or its sensor was already dead.
 
-The nodes' rules are in src/sensor.stet, src/routing.stet, src/link.stet and src/station.stet. They know only the messages that src/network.stet carries between them. The crew's rules are in src/crew.stet.
+The nodes' rules are in src/sensor.stet, src/routing.stet, src/link.stet and src/station.stet. They know only the messages that src/network.stet carries between them. That file also orders the steps of a sensor's turn. The crew's rules are in src/crew.stet.
 
 ## How sure it is
 
@@ -78,6 +79,7 @@ The nodes' rules are in src/sensor.stet, src/routing.stet, src/link.stet and src
 - A packet from a supposedly cheaper node starts a logged route check, or joins one whose question is still to be asked. The sensor then offers no data until it has asked for routes and waited two minutes. It goes on after that even if no answer came. A sensor with charge that hears a question owes an answer until it has broadcast one.
 - It only lets a packet go on unchecked if, having learned from it, it has a route that's cheaper than the cost in the packet.
 - The reason that it logs for losing a reading is true: its queue was full, the tries ran out, its battery drained just then, or it was already dead.
+- Its queue never holds more than its size, and a full queue only ever loses the new reading.
 - It accepts a packet only if it has queued that copy, now or earlier, and refuses one only if its queue is full.
 - Each broadcast, try and reply takes one unit of charge and is booked to its use. Nothing else takes any, and a drained sensor sends nothing.
 - Only a change adds charge, and it fills the battery exactly. The charge is never above capacity, and start plus added equals transmissions plus what's left.
@@ -91,6 +93,7 @@ The nodes' rules are in src/sensor.stet, src/routing.stet, src/link.stet and src
 - The ledger that the report is written from has each of those readings once, and no others. A reading is delivered if a copy arrived, else queued at a sensor that holds it, and else lost with its latest loss.
 - A sensor's charge only rises in a minute for which its change is listed, and its `added` is the sum of capacity less charge left over its listed changes.
 - The station only records a reading when it's handed a packet that holds it, with that time and its hops.
+- A reading that's due is taken before anything is sent, if there's room. Otherwise no further try is made, once there's room, until it has been taken. A full queue only loses it after the sensor's chance to broadcast, and only if the sensor then has no parent, was just refused, owes a route check's question, or began its turn owing one or waiting. A turn ends only when the sensor has no packet to offer.
 - In its turn, a sensor puts on the air only what its rules offer, and pays for each try. The simulation reaches the end of the last day without looping forever.
 
 The proofs are about runs that finish: they don't rule out running out of memory, or a failed run-time check. Those above begin with a layout that has been read, and stop at the ledger, the sensors' logs and the crew's list.
@@ -107,6 +110,7 @@ The proofs are about runs that finish: they don't rule out running out of memory
 - That a weak link's cost holds steady and still follows the seasons, and that a good link that fades or is cut is judged by its last 64 tries.
 - That beacons go out on time, and that the station echoes them and advertises a cost of 0.
 - That a parent which was found dead isn't taken back until the link has really worked again, unless a restart makes the sensor forget that.
+- That a wait which keeps a sensor from making room is always a listed route check's.
 - That loops end. This is tried on rings of 3 to 21 sensors that are cut off, and on generated forests of five whose links stop changing.
 - That the surcharge makes a forest's traffic go around a nearly drained relay, and that the relay is still used if it's the only way.
 - That each node gets the layout's settings and battery, and the right time, and that the radio carries each message to the right nodes, by the layout's chances and seasons.
