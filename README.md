@@ -77,24 +77,28 @@ The nodes' rules are in src/sensor.stet, src/routing.stet, src/link.stet and src
 - While it has charge, it learns the route in every broadcast, packet and reply that it gets.
 - The route in every broadcast, packet and reply that it sends has the surcharge exactly when it was nearly drained before sending. That route has one more hop than its parent's last news, costs at least one try more, and is within `max-hops`.
 - A packet from a supposedly cheaper node starts a logged route check, or joins one whose question is still to be asked. The sensor then offers no data until it has asked for routes and waited two minutes. It goes on after that even if no answer came. A sensor with charge that hears a question owes an answer until it has broadcast one.
-- It only lets a packet go on unchecked if, having learned from it, it has a route that's cheaper than the cost in the packet.
+- It only skips the check if, once it has learned the packet's news, its own route is cheaper than the cost in the packet. That's judged when the packet arrives, and not again when it's forwarded.
 - The reason that it logs for losing a reading is true: its queue was full, the tries ran out, its battery drained just then, or it was already dead.
 - Its queue never holds more than its size, and a full queue only ever loses the new reading.
-- It accepts a packet only if it has queued that copy, now or earlier, and refuses one only if its queue is full.
+- It refuses a packet only if its queue is full. It accepts one only if it queues that copy, or has had the reading before.
 - Each broadcast, try and reply takes one unit of charge and is booked to its use. Nothing else takes any, and a drained sensor sends nothing.
 - Only a change adds charge, and it fills the battery exactly. The charge is never above capacity, and start plus added equals transmissions plus what's left.
-- A change alters nothing but the battery of a sensor that has charge. A drained one forgets its links, routes and remembered packets, logs the loss of any parent, and keeps its logs.
+- If it still has charge, a change alters only its battery. If it has drained, it forgets its links, routes and remembered packets, logs the loss of any parent, and keeps its logs.
 - A battery's forecast is the one described above.
 
 **Proved for one trip of the crew,** given each battery's charge and forecast: it picks each battery that's named, and as many of those that are due as it has spares for, in the order above, and no others. Its list has each of those once, in the layout's order, along with the due ones that got no spare.
 
 **Proved for the whole forest,** whatever the radio loses:
 - Each reading that was due is at the station, in a queue or in a log of losses, even after lost replies, repeats, loops and restarts.
-- The ledger that the report is written from has each of those readings once, and no others. A reading is delivered if a copy arrived, else queued at a sensor that holds it, and else lost with its latest loss.
+- The ledger that the report is written from has each of those readings once, and no others. A reading is delivered if a copy arrived, else queued at a sensor that holds it, and else lost with the latest loss that was logged for it.
 - A sensor's charge only rises in a minute for which its change is listed, and its `added` is the sum of capacity less charge left over its listed changes.
 - The station only records a reading when it's handed a packet that holds it, with that time and its hops.
-- A reading that's due is taken before anything is sent, if there's room. Otherwise no further try is made, once there's room, until it has been taken. A full queue only loses it after the sensor's chance to broadcast, and only if the sensor then has no parent, was just refused, owes a route check's question, or began its turn owing one or waiting. A turn ends only when the sensor has no packet to offer.
-- In its turn, a sensor puts on the air only what its rules offer, and pays for each try. The simulation reaches the end of the last day without looping forever.
+- If there's room for a reading that's due, it's taken before anything is sent. If not, it's taken as soon as a try leaves room, unless the sensor has drained.
+- A full queue only loses a new reading after the sensor's chance to broadcast, and only if the sensor has no parent, was just refused, or is holding its data, as in a route check. **In that last case it makes no try at all.**
+- In its turn, a sensor sends only what its rules allow, pays for each try, and goes on until it has nothing that it may send.
+- The simulation reaches the end of the last day without looping forever.
+
+**It isn't proved that a lost reading's last copy went at the time, or for the reason, that's listed.** A relay accepts a repeated packet without queuing it, even if it has since lost its own copy. So a reading that could still have come home can be dropped, and listed with the relay's earlier loss (bug 1 in REVIEWS.md).
 
 The proofs are about runs that finish: they don't rule out running out of memory, or a failed run-time check. Those above begin with a layout that has been read, and stop at the ledger, the sensors' logs and the crew's list.
 
@@ -110,7 +114,7 @@ The proofs are about runs that finish: they don't rule out running out of memory
 - That a weak link's cost holds steady and still follows the seasons, and that a good link that fades or is cut is judged by its last 64 tries.
 - That beacons go out on time, and that the station echoes them and advertises a cost of 0.
 - That a parent which was found dead isn't taken back until the link has really worked again, unless a restart makes the sensor forget that.
-- That a wait which keeps a sensor from making room is always a listed route check's.
+- That a sensor which holds its data, when it could be making room, is always in a route check that the report lists.
 - That loops end. This is tried on rings of 3 to 21 sensors that are cut off, and on generated forests of five whose links stop changing.
 - That the surcharge makes a forest's traffic go around a nearly drained relay, and that the relay is still used if it's the only way.
 - That each node gets the layout's settings and battery, and the right time, and that the radio carries each message to the right nodes, by the layout's chances and seasons.
