@@ -179,8 +179,7 @@ test "a route that's only long is reported as having too many hops" with scenari
   })
 }
 
-test "a route back through the sensor is reported as a loop, though it's too long as well"
-    with scenarios {
+test "sensors that lose the same parent don't take each other" with scenarios {
   with_tool(() => {
     input = "set days 8;set reading-every 5760;station s;sensor a 1000;sensor b 1000;sensor c 1000;link s a 100%;link a b 100%;link a c 100%;link b c 100%;season windfall 5;link s a 0%"
     expect run_command("", input: input.replace(";", "\n")).stdout == """
@@ -189,7 +188,7 @@ test "a route back through the sensor is reported as a loop, though it's too lon
       delivered                   3
       queued                      3
       lost                        0
-      parent switches             8
+      parent switches             6
       route checks                1
       data tries per delivery  8.33
 
@@ -215,10 +214,8 @@ test "a route back through the sensor is reported as a loop, though it's too lon
       day 1 00:32  b: (none) -> a at cost 5.90, found a route
       day 1 00:33  c: (none) -> a at cost 5.90, found a route
       day 5 00:01  a: s -> (none), the link went down
-      day 5 00:02  b: a -> c at cost 3.00, the parent lost its route
-      day 5 00:03  b: c -> (none), the parent lost its route
-      day 5 00:03  c: a -> b at cost 3.02, the parent lost its route
-      day 5 00:03  c: b -> (none), the route was a loop
+      day 5 00:02  b: a -> (none), the parent lost its route
+      day 5 00:03  c: a -> (none), the parent lost its route
 
       Route checks
       day 5 00:02  a, with no route, got a packet from b at cost 2.02
@@ -955,6 +952,62 @@ test "losing the parent ends the turn with no room made" with scenarios {
       day 1 12:01  a: lost day 1 12:01 at a, queue full
       day 2 00:01  a: lost day 2 00:01 at a, queue full
       day 2 12:01  a: lost day 2 12:01 at a, queue full
+
+      """
+  })
+}
+
+test "a stand with spare links sits out an outage, and loses nothing" with scenarios {
+  with_tool(() => {
+    var input = "set days 3;station s"
+    for i in 1..=10 { input += ";sensor n{i} 100000" }
+    input += ";link s n1 100%"
+    for i in 2..=10 {
+      for j in 1..i { input += ";link n{i} n{j} 100%" }
+    }
+
+    input += ";season storm 2;link s n1 0%;season clear 3;link s n1 100%"
+    expect run_command("--summary", input: input.replace(";", "\n")).stdout == """
+      10 sensors over 3 days
+      readings                  720
+      delivered                 720
+      queued                      0
+      lost                        0
+      parent switches            30
+      route checks                1
+      data tries per delivery  1.97
+
+      Seasons
+      season  first day  readings  delivered  queued  lost
+      start           1       240        240       0     0
+      storm           2       240        240       0     0
+      clear           3       240        240       0     0
+
+      Battery use, in transmissions
+      sensor   start  data  replies  beacons  checks   left  state
+      n1      100000   739      678      144       1  98438  98%
+      n2      100000    72        0      144       1  99783  99%
+      n3      100000    73        0      144       0  99783  99%
+      n4      100000    74        0      144       1  99781  99%
+      n5      100000    75        0      144       1  99780  99%
+      n6      100000    75        0      144       1  99780  99%
+      n7      100000    76        0      144       1  99779  99%
+      n8      100000    77        0      144       1  99778  99%
+      n9      100000    78        0      144       1  99777  99%
+      n10     100000    78        0      144       1  99777  99%
+
+      Routes at the end
+      sensor  parent  hops  cost  learned link  true link
+      n1      s          1  1.00          1.00       1.00
+      n2      n1         2  2.00          1.00       1.00
+      n3      n1         2  2.00          1.00       1.00
+      n4      n1         2  2.00          1.00       1.00
+      n5      n1         2  2.00          1.00       1.00
+      n6      n1         2  2.00          1.00       1.00
+      n7      n1         2  2.00          1.00       1.00
+      n8      n1         2  2.00          1.00       1.00
+      n9      n1         2  2.00          1.00       1.00
+      n10     n1         2  2.00          1.00       1.00
 
       """
   })
