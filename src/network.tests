@@ -445,6 +445,55 @@ test "in stands behind weak links, spare links add under 30% to the cost of a de
   expect 100 * whole.station.arrivals.size >= 90 * bare.station.arrivals.size
 }
 
+// Draws the sensors and the good links of a stand that has no way out yet. Each sensor reaches the
+// one before it, and half of the others within a reach that may be short or span the whole stand.
+fn inner_stand(size: Int, seed: Int) -> Text {
+  var rng = random.new(seed), text = "station n0\n"
+  reach = if seed % 2 == 0 { size } else { rng.between(5, 12) }
+  for i in 1..=size {
+    text += "sensor n{i} 100000000\n"
+    for j in max(i - reach, 1)..i {
+      if j == i - 1 or rng.below(2) == 0 {
+        text += "link n{i} n{j} {rng.between(80, 100)}% {rng.between(80, 100)}%\n"
+      }
+    }
+  }
+
+  text
+}
+
+fn Network.losses(self) -> Int { @sensors.sum(sensor => sensor.queue.losses.size) }
+
+test "in stands of any shape, a day's outage loses at most one reading for ten sensors" {
+  set_time_limit(120s)
+  (size, seed) = (each(20, 50, 100), each(0..6))
+
+  // The way out is cut in both directions, or in just one.
+  cut = ["0%", "0% 100%", "100% 0%"][seed % 3]
+  outage = "link n0 n1 100%\nseason storm 2\nlink n0 n1 {cut}\nseason clear 3\nlink n0 n1 100%"
+  network = run(layout_file.parse("set days 4\n{inner_stand(size, seed)}{outage}"), seed)
+  expect 10 * network.losses() <= size
+}
+
+test "in stands of any shape, every sensor finds the way around, however far off and dear it is" {
+  set_time_limit(120s)
+  (size, seed) = (each(5, 20, 50), each(0..6))
+  ways_out = "link n0 n1 100%\nlink n0 n{size} 50%\nseason storm 3\nlink n0 n1 0%"
+  network = run(layout_file.parse("set days 4\n{inner_stand(size, seed)}{ways_out}"), seed)
+  expect network.sensors.all(sensor => network.end_of_route(sensor.router.id) == station.id)
+  expect 10 * network.losses() <= size
+}
+
+test "in large stands behind one link of 18% or better, spare links add under 30% to a delivery" {
+  set_time_limit(120s)
+  (size, seed) = each((100, 0), (60, 1))
+  way_out = "link n0 n1 {each(18, 20, 30, 45, 60)}%"
+  plan = layout_file.parse("set days 10\n{inner_stand(size, seed)}{way_out}")
+  (whole, bare) = (run(plan, seed), run(without_spare_links(plan), seed))
+  expect 100 * whole.transmissions() * bare.station.arrivals.size
+    < 130 * bare.transmissions() * whole.station.arrivals.size
+}
+
 test "the crew comes before any node's turn" {
   // a's readings are due at 00:01, 12:00 and 23:59.
   network =
