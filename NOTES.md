@@ -1,11 +1,12 @@
 # Notes
 
 ## Open questions about the spec
+- **Does the 30% limit on spare links cover a stand whose own links are weak too?** Here it's kept for good ones, as in the ticket. With 100 sensors behind 18%, spare links add up to 24% if the sensors are joined at 60%, but about 35% at 45%, and 80% at 25%. Each time that the way out comes back, spare links let the whole stand rejoin at once, through whoever is heard first, and pay for refused tries while the backlog clears. Waiting longer for the old parent might cut that, but would slow every real way around.
 - **May a sensor send during a route check, to make room?** Here it may not. The ticket has it send "right away", but doesn't name route checks, and emptying its queue would forward the very packet that began the check, against rule 3. So a reading that's due at a full queue during a check is lost as "queue full" with no try, though the sensor has charge and a parent. As before, a check holds all data, since it's the route that's in doubt. Letting the readings ahead of that packet go would save some new ones, but could send the old ones into a loop.
 
 ## Rules that must always hold
 1. A sensor leaves a working parent only for an improvement greater than the margin.
-2. A sensor never stays on a dead route, or on one that's dearer by more than the margin, when it knows a better one.
+2. A sensor never stays on a dead route, or on one that's dearer by more than the margin, when it knows a better one. News that went stale when it lost a route doesn't count as knowing one.
 3. A packet from a supposedly cheaper node is not forwarded until the route has been checked.
 4. Every reading is listed once, as delivered, queued or lost for a stated reason. That fate is true, however often sensors drain and restart.
 5. A nearly drained relay is spared when there's a reasonable way around it, and still used when there isn't.
@@ -16,6 +17,9 @@
 10. Charge never comes from nowhere. It rises only at a listed change, never above capacity, and each sensor's start plus added equals its transmissions plus what's left.
 11. A sensor with charge and a parent tries to send before it loses a reading to a full queue, unless it's in a route check. Rule 3 comes first.
 12. A queue never holds more than its size, and no reading is thrown out just to make room.
+13. A sensor that loses its route takes a new one only on fresh news, and still finds any real way around.
+14. Spare links don't cost a stand its readings. With default settings and 100 sensors, a day's outage loses none if they all hear each other at 100%, and at most 10, on seeds 1 to 10, if they do at 90% or form a grid of 80% links.
+15. For up to 100 sensors behind a link of 18% or better, spare links add under 30% to the transmissions for each delivery. The open question has the exception.
 
 ## Other rules that a user would notice
 - A data try, a reply, a beacon and a route check's question or answer each take one unit of charge. Listening and measuring are free, and the station never runs down.
@@ -26,6 +30,8 @@
 - Good spare links mustn't drain a stand behind a weak link. Twelve sensors that hear each other at 90%, behind one 20% link, take at most 300,000 transmissions in 30 days and deliver 95% of their readings. A weak link that clears to 100% is taken within two days.
 - A beacon counts as a try when the next one is sent. If the link's latest data try in between went unanswered, an echo doesn't end that run of misses. So, short of a restart, a link that was found dead only comes back by a beacon that's sent afterward.
 - A parent stops working when a run of tries goes unanswered that's ten times the link's learned cost (at least 20 tries, at most 200), or it advertises no route, or its route comes back through the sensor or would have more than `max-hops` hops. A sensor leaves such a parent whatever the margin. A poor link's run is longer than one reading's 30 tries, so when one is cut, up to six readings are lost before it counts as down.
+- Fresh news is a route whose edition is later than any that the sensor had held when its parent last stopped working, for whatever reason. Even the old parent needs it to be taken back. So a sensor can show `(none)` for a beacon period or more beside a neighbor that has a route. A parent that works is kept whatever its edition.
+- A loop can still form when a route gets dearer without being lost, as when a relay becomes nearly drained, since older news then looks cheaper.
 - A sensor can't see a loop through three or more sensors, so one that's ended by `max-hops` is reported as too many hops.
 - With `max-hops` set too low, a relay can take a cheaper but longer route that leaves its children with none.
 - The margin outranks sparing a relay, so a margin above the surcharge can keep a nearly drained relay's children on it until it dies.
@@ -43,7 +49,7 @@
 - The crew works at 12:00, before any node's turn, so a sensor that it restarts takes a reading that's due in that minute. A change sends nothing, and neighbors learn of it only from later messages.
 - A visit changes even a full battery. That adds nothing, but is listed and counted, and starts the battery's average again.
 - A round covers every sensor, even one that's declared below it. It compares forecasts in whole days, and takes drained batteries in the layout's order, whenever they drained.
-- A restarted sensor has no links, routes, remembered packets, waits, or questions and answers owed. Its reading and beacon times stay the same, its lost copies stay lost, and the report keeps its history.
+- A restarted sensor has no links, routes, editions, remembered packets, waits, or questions and answers owed. Its reading and beacon times stay the same, its lost copies stay lost, and the report keeps its history.
 - A restarted sensor may use an echo of a beacon that it sent before it drained. So one that drained within a beacon period of its change can find a route at its first beacon, where on day 1 it takes two. If the link was cut in between, it has to find that out again.
 - The parent that a sensor had when it drained stops working at the restart. That switch is listed as "the sensor restarted", in the layout's order among the other switches of its minute.
 - `battery changes` doesn't count the batteries that got no spare.

@@ -36,7 +36,7 @@ Declare a node before you link it, and list the seasons in order. A link stays a
 | `surcharge` | 10 | The tries that a nearly drained sensor adds to its advertised cost |
 | `queue` | 32 | The readings that a sensor can hold |
 | `tries` | 30 | Unanswered tries in a row before a reading is given up |
-| `max-hops` | the number of sensors | A longer route is refused as having too many hops, which ends any loop. Sensors that are cut off spend charge until they've counted up to it, so in a large forest, set it a little above the longest real route |
+| `max-hops` | the number of sensors | A longer route is refused as having too many hops, which ends any loop |
 
 ## Changing batteries
 
@@ -59,6 +59,7 @@ If a visit or a round falls within the run, the report counts the changes, shows
 
 - **It learns its links.** A try counts only if the packet and its reply both get through. Beacons echo the beacons that their sender heard, so links that carry no data are measured too. A link's cost follows about its last 64 tries. On a weak link, one that keeps taking more than four, those hold too few answers, so its cost follows all the tries of about the last 64 beacon periods, until the recent ones show that it has changed.
 - **It picks the cheapest parent,** and leaves a working one only for an improvement greater than the margin.
+- **It waits for fresh news when it loses its route,** since its neighbors' routes may rest on the same one. The station numbers its beacons, and each route carries the number that it began with, its *edition*. From then on, the sensor only takes a parent whose edition is later than any that it had held. A real way around soon brings one, and a stand that's cut off can't.
 - **It checks its route** when a packet comes from its own parent, or from a node that claims a cost no higher than its own. It holds all data, asks its neighbors for their routes, and goes on two minutes later.
 - **It holds readings** while it has no route, or its parent's queue is full.
 - **It makes room** when a reading is due and its queue is full. It sends any beacon that's due, passes on what it holds, oldest first, and takes the reading as soon as a try leaves room. The reading is lost to the full queue if the turn ends with no room made, and the sensor counts as already dead if it drains first. **A route check comes first:** a sensor that's in one sends no data, so it can't make room.
@@ -70,12 +71,13 @@ The nodes' rules are in src/sensor.stet, src/routing.stet, src/link.stet and src
 ## How sure it is
 
 **Proved for one sensor,** whatever messages it gets. Costs here are its own estimates. A restart ends any route check, wait or answer that's owed, and the sensor then holds no data.
-- It leaves a working parent only for an improvement greater than the margin. If any neighbor would work as a parent, it has a working one, and none beats that by more than the margin.
-- A new parent is the cheapest, and of equally cheap ones, the first that was heard.
+- It leaves a working parent only for an improvement greater than the margin. If any neighbor with fresh news would work as a parent, it has a working one, and no such neighbor beats that by more than the margin.
+- Once a parent stops working, it takes no parent whose edition is as old as one that it had held by then, unless it restarts. No other news counts as stale.
+- A new parent is the cheapest of those with fresh news, and of equally cheap ones, the first that was heard.
 - Each change of parent is logged with its time and cost, and a reason that's true of what the sensor knew. The reason is a loop only if the parent's own parent was this sensor, and too many hops only if nothing else was wrong with the route.
 - A link is down until a try is answered. It goes down again after a run of misses that's ten times its cost at the last answer, to within one, and from 20 to 200. An echo doesn't end a run of misses that came after its beacon.
 - While it has charge, it learns the route in every broadcast, packet and reply that it gets.
-- The route in every broadcast, packet and reply that it sends has the surcharge exactly when it was nearly drained before sending. That route has one more hop than its parent's last news, costs at least one try more, and is within `max-hops`.
+- The route in every broadcast, packet and reply that it sends has the surcharge exactly when it was nearly drained before sending. That route has the edition of its parent's last news and one more hop, costs at least one try more, and is within `max-hops`.
 - A packet from a supposedly cheaper node starts a logged route check, or joins one whose question is still to be asked. The sensor then offers no data until it has asked for routes and waited two minutes. It goes on after that even if no answer came. A sensor with charge that hears a question owes an answer until it has broadcast one.
 - It only skips the check if, once it has learned the packet's news, its own route is cheaper than the cost in the packet. That's judged when the packet arrives, and not again when it's forwarded.
 - The reason that it logs for losing a reading is true: its queue was full, the tries ran out, its battery drained just then, or it was already dead.
@@ -110,12 +112,13 @@ The proofs are about runs that finish: they don't rule out running out of memory
 
 **Only tested:**
 - That the estimates approach the true costs, and that routes take within 20% of the fewest possible tries on random grids.
-- That a stand behind weak links stays calm. In drawn stands of 8 to 30 sensors behind links of 18% to 35%, spare links add under 30% to the transmissions for each delivery. They add more where the links are weaker still, or where dozens of sensors each have a weak link of their own.
+- That spare links cost a stand little. In stands of up to 100 sensors with good links, a day's outage loses at most one reading for ten sensors, and behind a link of 18% or better, spare links add under 30% to the transmissions for each delivery. They can add more where that link is weaker still, where the stand's own links are below about 60%, or where dozens of sensors each have a weak link of their own.
+- That a sensor which loses its route finds any real way around.
 - That a weak link's cost holds steady and still follows the seasons, and that a good link that fades or is cut is judged by its last 64 tries.
-- That beacons go out on time, and that the station echoes them and advertises a cost of 0.
+- That beacons go out on time, and that the station echoes them, numbers its own and advertises a cost of 0.
 - That a parent which was found dead isn't taken back until the link has really worked again, unless a restart makes the sensor forget that.
 - That a sensor which holds its data, when it could be making room, is always in a route check that the report lists.
-- That loops end. This is tried on rings of 3 to 21 sensors that are cut off, and on generated forests of five whose links stop changing.
+- That loops end. This is tried on rings of 5 to 21 sensors that are cut off while in a loop, and on generated forests of five whose links stop changing.
 - That the surcharge makes a forest's traffic go around a nearly drained relay, and that the relay is still used if it's the only way.
 - That each node gets the layout's settings and battery, and the right time, and that the radio carries each message to the right nodes, by the layout's chances and seasons.
 - That the crew comes at 12:00 on the layout's days, before any node's turn, goes by each battery's own forecast, and carries out its whole list.

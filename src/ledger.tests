@@ -42,7 +42,7 @@ test "a reading with two lost copies is listed with the later loss, in either or
 fn loser(id: Int, now: Int) -> Sensor {
   var sensor = Sensor.new(NodeId(id), Policy { max_hops: 2 }, Battery.new(1, 1))
   parcel = Parcel { reading: Reading { origin: NodeId(1), taken_at: 1 }, hops: 1 }
-  route = Route { cost: 9, hops: 2, parent: NodeId(id) }
+  route = Route { cost: 9, hops: 2, parent: NodeId(id), edition: 1 }
   _ = sensor.receive(Packet { from: NodeId(3), to: NodeId(id), route, parcel }, now)
   sensor
 }

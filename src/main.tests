@@ -119,11 +119,12 @@ test "the report explains a switch that spares a relay, and the check before it"
   })
 }
 
-test "the report explains a switch out of a loop" with scenarios {
+test "the report explains a switch out of a loop, even one that's too long as well" with scenarios {
   with_tool(() => {
-    input = "set days 2;station s;sensor a 9999;sensor b 9999;sensor c 9999;link s a 100%;link a b 100%;link b c 100%;link c a 100%;set beacon-every 120;season storm 2;link s a 0%"
+    // When a runs low, b and c each take the other's old cost for a way around it.
+    input = "set days 1;set max-hops {each(3, 9)};station s;sensor a 1000 240;sensor b 9999;sensor c 9999;link s a 100%;link a b 100%;link b c 100%;link c a 100%"
     stdout = run_command("", input: input.replace(";", "\n")).stdout
-    expect stdout.contains("day 2 00:03  c: b -> (none), the route was a loop\n")
+    expect stdout.contains("day 1 05:32  c: b -> a at cost 12.16, the route was a loop\n")
   })
 }
 
@@ -234,10 +235,10 @@ test "sensors that lose the same parent don't take each other" with scenarios {
 
 test "the report explains a check that a dearer packet from the parent began" with scenarios {
   with_tool(() => {
-    input = "set days 3;set beacon-every 120;station s;sensor a 515;sensor b 363;sensor c 9999;link s b 100%;link b a 100%;link s c 100%;link c a 100%;season storm 3;link s a 100%;link s b 0%;link s c 0%"
+    input = "set days 1;set beacon-every 120;set reading-every 1;station s;sensor a 1000 299;sensor b 9999;sensor c 9999;link s a 100%;link a b 100%;link a c 100%;link b c 100%"
     stdout = run_command("", input: input.replace(";", "\n")).stdout
     expect stdout.contains(
-      "day 3 00:03  a, at cost 2.07, got a packet from its parent c at cost 3.09\n"
+      "day 1 02:03  b, at cost 7.88, got a packet from its parent c at cost 8.85\n"
     )
   })
 }

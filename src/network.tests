@@ -30,7 +30,7 @@ test "a packet and its reply each get through by their own direction's chance" {
   var network =
     Network.new(layout_file.parse("station s\nsensor a 9\nlink a s 80% 50%"), each(0..5))
   network.run_minute()
-  route = routing.Route { cost: 1, hops: 1, parent: station.id }
+  route = routing.Route { cost: 1, hops: 1, parent: station.id, edition: 1 }
   var replies = 0
   for taken_at in 0..5000 {
     parcel = messages.Parcel { reading: Reading { origin: a, taken_at }, hops: 0 }
@@ -143,11 +143,11 @@ test "a nearly drained relay is spared just if the detour beats its surcharge by
   expect network.parent_of(c) == if is_spared { b } else { a }
 }
 
-// Once a loses the station, each of the three takes another's stale route for a real one.
+// Once a loses the station, each of the three still has another's stale route.
 const cut_off_ring =
   "{nodes}; link s a 100%; link a b 100%; link b c 100%; link c a 100%; season storm 3; link s a 0%"
 
-test "data exposes a loop, and the sensors end it without losing a reading" {
+test "data exposes a lost route, and the sensors give it up without losing a reading" {
   network = forest("set days 3; set queue 99; set beacon-every 120; {cut_off_ring}")
   expect network.sensors.any(sensor => sensor.checks.any(check => check.at >= 2 * 1440))
   expect network.sensors.all(sensor => sensor.router.parent is none and sensor.queue.losses == [])
@@ -181,10 +181,13 @@ fn Network.count_looping_minutes(edit self, last_day: Int) -> Int {
 }
 
 // Sensors in a ring, in which each can reach the next two, so that stale routes abound. The first
-// has the only link to the station, and that's cut for day 2.
+// is nearly drained, and has the only link to the station, which is cut for day 2.
 fn cut_off_band(size: Int, percent: Int) -> Layout {
   var text = "set days 3\nset queue 999\nset tries 999\nstation s\n"
-  for i in 0..size { text += "sensor n{i} 999999\n" }
+  for i in 0..size {
+    text += "sensor n{i} 999999 {if i == 0 { 199999 } else { 999999 }}\n"
+  }
+
   for i in 0..size {
     for step in 1..=2 { text += "link n{i} n{(i + step) % size} {percent}%\n" }
   }
@@ -193,10 +196,17 @@ fn cut_off_band(size: Int, percent: Int) -> Layout {
   layout_file.parse(text)
 }
 
-test "a band that's cut off falls into loops, ends them, and later brings every reading home" {
+test "a band that's cut off while in a loop ends it, and later brings every reading home" {
   size = each(5, 8, 13, 21)
   var network = Network.new(cut_off_band(size, each(100, 70)), each(0..3))
   _ = network.count_looping_minutes(1)
+
+  // A lost route doesn't start a loop, so three sensors are given old news of a cheap one.
+  route = routing.Route { cost: 1, hops: 1, parent: station.id, edition: 48 }
+  for (index, next) in [(1, 2), (2, 3), (3, 1)] {
+    network.sensors[index].hear(Broadcast { from: sensor_id(next), route }, network.now)
+  }
+
   expect 0 < network.count_looping_minutes(2) < 12 * 60
   expect network.sensors.all(sensor => sensor.router.parent is none)
 
@@ -542,7 +552,7 @@ test "a sensor in a route check doesn't forward the packet to make room" {
   var network = Network.new(layout_file.parse(text.replace(";", "\n")), 1)
   while network.now < 100 { network.run_minute() }
   suspect = Reading { origin: b, taken_at: 99 }
-  route = routing.Route { cost: 0.5, hops: 2, parent: a }
+  route = routing.Route { cost: 0.5, hops: 2, parent: a, edition: 1 }
   packet = Packet { from: b, to: a, route, parcel: messages.Parcel { reading: suspect, hops: 0 } }
   expect network.sensors[0].receive(packet, 99)?.is_accepted == true
   logged = network.sensor(a).queue.losses.size

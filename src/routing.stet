@@ -4,8 +4,12 @@ import ./policy { Minute, Policy }
 
 pub type NodeId = distinct Int
 
+// How recent a route is. The station numbers its beacons from 1, and a sensor only repeats its
+// parent's number, so no later edition can arise among sensors that are cut off.
+pub type Edition = Size
+
 // A way to the station, as its owner advertises it. Only the station's own route has no parent.
-pub data Route { cost: Cost, hops: Size, parent: NodeId? }
+pub data Route { cost: Cost, hops: Size, parent: NodeId?, edition: Edition }
 
 // A parent, and the cost of reaching the station through it.
 pub data Choice { parent: NodeId, cost: Cost }
@@ -29,6 +33,11 @@ pub type Router {
   pub readonly parent: NodeId? = none,
   pub readonly switches: List<Switch> = [],
   neighbors: Map<NodeId, Neighbor> = Map(),
+  newest_edition: Edition = 0,  // Of all the routes that this sensor has had.
+
+  // The newest edition as it was when a parent last stopped working. News that's no later than this
+  // may rest on the route that was lost, so it can't win a neighbor the place of parent.
+  stale_edition: Edition = 0,
 }
   // A working parent is left only for an improvement greater than the margin.
   claim every pub method { @keeps_margin(old self) }
@@ -49,9 +58,26 @@ pub type Router {
     }
   }
 
-  // A new parent is the cheapest one, and of equally cheap ones, the first that was heard.
+  // A new parent is the cheapest with fresh news, and of equally cheap ones, the first heard.
   claim every pub method {
     if @parent != old @parent and @parent is some(chosen) { @is_first_choice(chosen) }
+  }
+
+  // News only goes stale when a parent stops working, and only if it's no later than a route that
+  // the sensor has had. So a real way around, whose editions keep rising, is never shut out.
+  claim every pub method except [restart] {
+    @stale_edition
+        == if @has_lost_route(old self) { old @newest_edition } else { old @stale_edition }
+      and @newest_edition == max(old @newest_edition, @parent_edition())
+  }
+
+  // A sensor that loses its route never replaces it, then or later, with one that was built on it.
+  claim @stale_edition <= @newest_edition
+  claim every pub method {
+    if @parent != old @parent and @parent is not none {
+      @parent_edition() > old @stale_edition
+        and if @has_lost_route(old self) { @parent_edition() > old @newest_edition }
+    }
   }
 
   // Until a restart, no neighbor is forgotten or loses its place, so a newcomer comes after them
@@ -120,6 +146,21 @@ spec fn Router.price(self, id: NodeId) -> Int? {
   }
 }
 
+// The price of a neighbor that could become the parent, which takes fresh news too.
+spec fn Router.fresh_price(self, id: NodeId) -> Int? {
+  if (try @news_of(id)).edition > @stale_edition { @price(id) } else { none }
+}
+
+// The edition of the parent's route, or 0 if there's none.
+spec fn Router.parent_edition(self) -> Int {
+  if @parent is some(parent) and @news_of(parent) is some(route) { route.edition } else { 0 }
+}
+
+// The parent of `before` no longer works.
+spec fn Router.has_lost_route(self, before: Router) -> Bool {
+  before.parent is some(left) and @price(left) is none
+}
+
 // If the parent of `before` was left though it still works, the new one beats it by more than the
 // margin.
 pub spec fn Router.keeps_margin(self, before: Router) -> Bool {
@@ -128,23 +169,26 @@ pub spec fn Router.keeps_margin(self, before: Router) -> Bool {
   }
 }
 
-// The parent works, and no neighbor beats it by more than the margin. There's no parent only if no
-// neighbor works.
+// The parent works, and no neighbor with fresh news beats it by more than the margin. There's no
+// parent only if no such neighbor works. The parent's edition has been noted.
 pub spec fn Router.is_settled(self) -> Bool {
-  (if @parent is some(parent) { @price(parent) is not none }) and every other, _ in @neighbors {
-    if @price(other) is some(offered) {
-      @parent is some(parent)
-        and @price(parent) is some(price)
-        and price - offered <= @policy.margin.units
+  (if @parent is some(parent) { @price(parent) is not none })
+    and @parent_edition() <= @newest_edition
+    and every other, _ in @neighbors {
+      if @fresh_price(other) is some(offered) {
+        @parent is some(parent)
+          and @price(parent) is some(price)
+          and price - offered <= @policy.margin.units
+      }
     }
-  }
 }
 
-// This neighbor works, none is cheaper, and none that was heard before it is as cheap.
+// This neighbor works and has fresh news. Of those that do, none is cheaper, and none that was
+// heard before it is as cheap.
 spec fn Router.is_first_choice(self, chosen: NodeId) -> Bool {
-  best = @price(chosen) else return false
+  best = @fresh_price(chosen) else return false
   every other, _ in @neighbors {
-    if @price(other) is some(price) {
+    if @fresh_price(other) is some(price) {
       price > best or (price == best and @rank(chosen) <= @rank(other))
     }
   }
@@ -207,6 +251,8 @@ pub fn Router.record_beacon(edit self, echoed_by: [NodeId], now: Minute) {
 pub spec fn Router.has_restarted(self, before: Router, now: Minute) -> Bool {
   @neighbors.is_empty()
     and @parent is none
+    and @newest_edition == 0
+    and @stale_edition == 0
     and @switches
       == if before.parent is none {
         before.switches
@@ -225,6 +271,8 @@ pub fn Router.restart(edit self, now: Minute) {
 
   @parent = none
   @neighbors = Map()
+  @newest_edition = 0
+  @stale_edition = 0
 }
 
 pub fn Router.route(self) -> Route? {
@@ -238,6 +286,7 @@ pub fn Router.route(self) -> Route? {
   claim if result is some(route) {
     @parent is some(parent)
       and @news_of(parent) is some(onward)
+      and route.edition == onward.edition
       and route.hops == onward.hops + 1
       and route.hops <= @policy.max_hops
       and route.cost.units >= onward.cost.units + 100
@@ -245,7 +294,7 @@ pub fn Router.route(self) -> Route? {
 
   parent = try @parent
   onward = try @neighbors.get(parent)?.route
-  Route { cost: try @cost_via(parent), hops: onward.hops + 1, parent }
+  Route { cost: try @cost_via(parent), hops: onward.hops + 1, parent, edition: onward.edition }
 }
 
 // Returns the cost of the link to a neighbor alone, or none if it's down.
@@ -256,9 +305,14 @@ fn Router.cost_via(self, id: NodeId) -> Cost? { @offer(try @neighbors.get(id)) }
 fn Router.offer(self, neighbor: Neighbor) -> Cost? {
   route = try neighbor.route
 
-  // Sensors that are cut off keep raising each other's hops, until this ends their loop.
+  // Sensors in a loop keep raising each other's hops, until this ends it.
   if route.parent == @id or route.hops >= @policy.max_hops { return none }
   (try neighbor.link.cost()) + route.cost
+}
+
+// The same for a neighbor that's to become the parent.
+fn Router.fresh_offer(self, neighbor: Neighbor) -> Cost? {
+  if (try neighbor.route).edition > @stale_edition { @offer(neighbor) } else { none }
 }
 
 // A tie goes to the neighbor that was heard first.
@@ -268,7 +322,7 @@ fn Router.cheapest(self) -> Choice? {
   }
 
   claim every id, _ in @neighbors {
-    if @price(id) is some(price) { result is some(best) and best.cost.units <= price }
+    if @fresh_price(id) is some(price) { result is some(best) and best.cost.units <= price }
   }
 
   var best: Choice? = none
@@ -278,18 +332,18 @@ fn Router.cheapest(self) -> Choice? {
     }
 
     invariant if best is some(leader) {
-      @price(leader.parent) == leader.cost.units and not _rest.has(leader.parent)
+      @fresh_price(leader.parent) == leader.cost.units and not _rest.has(leader.parent)
     }
 
     invariant every other, _ in @neighbors {
-      if not _rest.has(other) and @price(other) is some(price) {
+      if not _rest.has(other) and @fresh_price(other) is some(price) {
         best is some(leader)
           and (price > leader.cost.units
             or (price == leader.cost.units and @rank(leader.parent) <= @rank(other)))
       }
     }
 
-    cost = @offer(neighbor) else continue
+    cost = @fresh_offer(neighbor) else continue
     if best is some(leader) and leader.cost <= cost { continue }
     best = Choice { parent: id, cost }
   }
@@ -300,15 +354,20 @@ fn Router.cheapest(self) -> Choice? {
 // Says whether news of this neighbor alone could change the parent.
 fn Router.could_change_parent(self, id: NodeId) -> Bool {
   if @parent == id { return true }
-  cost = @cost_via(id) else return false
+  neighbor = @neighbors.get(id) else return false
+  cost = @fresh_offer(neighbor) else return false
   @reason_to_switch(Choice { parent: id, cost }) is not none
 }
 
 fn Router.choose_parent(edit self, now: Minute) {
+  if @parent is some(parent) and @cost_via(parent) is none { @stale_edition = @newest_edition }
   best = @cheapest()
-  reason = @reason_to_switch(best) else return
-  @switches.push(Switch { at: now, from: @parent, to: best, reason })
-  @parent = best?.parent
+  if @reason_to_switch(best) is some(reason) {
+    @switches.push(Switch { at: now, from: @parent, to: best, reason })
+    @parent = best?.parent
+  }
+
+  if @route() is some(route) { @newest_edition = max(@newest_edition, route.edition) }
 }
 
 fn Router.reason_to_switch(self, best: Choice?) -> Reason? {

@@ -2,7 +2,9 @@ const me = NodeId(1)
 const alder = NodeId(2)
 const birch = NodeId(3)
 
-fn costing(cost: Cost) -> Route { Route { cost, hops: 1, parent: NodeId(0) } }
+fn costing(cost: Cost, edition: Edition = 1) -> Route {
+  Route { cost, hops: 1, parent: NodeId(0), edition }
+}
 
 // Has perfect links to both neighbors, and alder as its parent at a cost of 6.
 fn settled_router() -> Router {
@@ -24,7 +26,7 @@ test "a neighbor isn't a parent until the link has worked both ways" {
 }
 
 test "a route is the link's cost plus the advertised one" {
-  expect settled_router().route() == Route { cost: 6, hops: 2, parent: alder }
+  expect settled_router().route() == Route { cost: 6, hops: 2, parent: alder, edition: 1 }
 }
 
 test "an improvement of exactly the margin isn't enough" {
@@ -48,7 +50,7 @@ test "a parent that stops working is left, even for a dearer one or for none" {
   fault = each(Fault.all)
   has_other = each(true, false)
   var router = settled_router()
-  if has_other { router.hear(birch, costing(50), 1) }
+  if has_other { router.hear(birch, costing(50, edition: 2), 1) }
   match fault {
     :silent => for _ in 0..20 { router.record_try(alder, false, 2) }
     :no_route => router.hear(alder, none, 2)
@@ -61,6 +63,37 @@ test "a parent that stops working is left, even for a dearer one or for none" {
   expect router.switches.last() == Switch { at: 2, from: alder, to, reason: fault.reason }
 }
 
+test "a sensor that loses its route waits for a later edition than it has ever had" {
+  var router = settled_router()
+  router.hear(alder, costing(5, edition: 7), 1)
+  router.hear(alder, costing(5, edition: 6), 2)
+  router.hear(birch, costing(6, edition: 7), 3)
+  router.hear(alder, none, 4)
+  next = each(alder, birch)
+  router.hear(next, costing(6, edition: 7), 5)
+  expect router.parent is none
+  router.hear(next, costing(6, edition: 8), 6)
+  expect router.route() == Route { cost: 7, hops: 2, parent: next, edition: 8 }
+}
+
+test "stale news can't win a sensor over afterward, and is no reason to leave a parent" {
+  var router = settled_router()
+  router.hear(alder, none, 1)
+  router.hear(alder, costing(9, edition: 2), 2)
+  router.hear(birch, costing(1), 3)
+  router.hear(alder, costing(8), 4)
+  expect router.parent == alder
+  router.hear(birch, costing(1, edition: 2), 5)
+  expect router.parent == birch
+}
+
+test "while its parent works, a sensor takes a cheaper route whose news is slower to come" {
+  var router = settled_router()
+  router.hear(alder, costing(5, edition: 9), 1)
+  router.hear(birch, costing(1, edition: 2), 2)
+  expect router.parent == birch
+}
+
 test "a route may pass through every sensor" {
   var router = settled_router()
   router.hear(alder, Route { ..costing(5), hops: 2 }, 1)
@@ -71,12 +104,12 @@ test "of equally cheap new parents, the one that was heard first is taken" {
   (first, second) = each((birch, NodeId(4)), (NodeId(4), birch))
   var router = Router.new(me, Policy { max_hops: 3 })
   router.hear(alder, costing(1), 0)
-  for id in [first, second] { router.hear(id, costing(5), 0) }
+  for id in [first, second] { router.hear(id, costing(5, edition: 2), 0) }
   router.record_beacon([second, first, alder], 1)
 
   // Being heard again doesn't change a neighbor's place.
   again = each(first, second)
-  router.hear(again, costing(5), 2)
+  router.hear(again, costing(5, edition: 2), 2)
   router.hear(alder, none, 3)
   expect router.parent == first
 }

@@ -142,6 +142,7 @@ spec fn Sensor.advertises(self, sent: Route?, battery: Battery) -> Bool {
   sent is some(advertised)
     and advertised.parent == route.parent
     and advertised.hops == route.hops
+    and advertised.edition == route.edition
     and advertised.cost.units
       == route.cost.units + if is_low { @router.policy.surcharge.units } else { 0 }
 }

@@ -5,13 +5,15 @@ const parent = NodeId(2)
 const child = NodeId(3)
 const defaults = Policy { max_hops: 9, beacon_every: 30, queue_size: 2, max_tries: 3 }
 
-fn costing(cost: Cost) -> Route { Route { cost, hops: 1, parent: NodeId(0) } }
+fn costing(cost: Cost, edition: routing.Edition = 1) -> Route {
+  Route { cost, hops: 1, parent: NodeId(0), edition }
+}
 
 const accepted = Reply { route: costing(2), is_accepted: true }
 
 fn from_child(taken_at: Minute, hops: Size = 0, cost: Cost = 4) -> Packet {
   parcel = Parcel { reading: Reading { origin: child, taken_at }, hops }
-  Packet { from: child, to: me, route: Route { cost, hops: 3, parent: me }, parcel }
+  Packet { from: child, to: me, route: Route { cost, hops: 3, parent: me, edition: 1 }, parcel }
 }
 
 fn Sensor.losses(self) -> List<(Minute, queue.Cause)> {
@@ -33,7 +35,7 @@ test "a sensor takes a route only from a neighbor that echoes its beacon" {
   expect sensor.broadcast(1) == Broadcast { from: me, route: none, beacon: [parent] }
   expect sensor.broadcast(2) is none
   sensor.hear(Broadcast { from: parent, route: costing(2), beacon: [me] }, 30)
-  expect sensor.broadcast(31)?.route == Route { cost: 4.95, hops: 2, parent }
+  expect sensor.broadcast(31)?.route == Route { cost: 4.95, hops: 2, parent, edition: 1 }
   expect sensor.battery.spent_on(:beacon) == 2
 }
 
@@ -63,7 +65,7 @@ test "readings go to the parent oldest first, with the sender's cost" {
   expect sensor.next_packet(2) == Packet {
     from: me,
     to: parent,
-    route: Route { cost: 3, hops: 2, parent },
+    route: Route { cost: 3, hops: 2, parent, edition: 1 },
     parcel: Parcel { reading: Reading { origin: me, taken_at: 0 }, hops: 0 },
   }
 
@@ -78,7 +80,7 @@ test "a reading waits while there's no route" {
   sensor.take_reading(0)
   sensor.hear(Broadcast { from: parent, route: none }, 1)
   expect sensor.next_packet(2) is none
-  sensor.hear(Broadcast { from: parent, route: costing(2) }, 3)
+  sensor.hear(Broadcast { from: parent, route: costing(2, edition: 2) }, 3)
   expect sensor.next_packet(4) is not none
 }
 
@@ -169,7 +171,10 @@ test "an answer that shows a loop keeps the packet out of it" {
   var sensor = routed_sensor()
   _ = sensor.receive(from_child(0, cost: 2), 10)
   _ = sensor.broadcast(10)
-  sensor.hear(Broadcast { from: parent, route: Route { cost: 4, hops: 3, parent: me } }, 11)
+  sensor.hear(
+    Broadcast { from: parent, route: Route { cost: 4, hops: 3, parent: me, edition: 1 } },
+    11,
+  )
   expect sensor.next_packet(12) is none and sensor.queue.parcels.size == 1
 }
 
@@ -185,7 +190,7 @@ test "a question is answered once, and a beacon can be the answer" {
 
 test "a nearly drained sensor puts its surcharge in every kind of message" {
   var sensor = routed_sensor(200)
-  dear = Route { cost: 13, hops: 2, parent }
+  dear = Route { cost: 13, hops: 2, parent, edition: 1 }
   expect sensor.receive(from_child(0, cost: 14), 0)?.route == dear
   expect sensor.next_packet(1)?.route == dear
   sensor.hear(Broadcast { from: parent, route: costing(2), beacon: [me] }, 1)
@@ -202,10 +207,10 @@ test "a packet from the parent shows a loop by the route that it carries" {
 test "a packet from the parent waits for a route check, though it claims a higher cost" {
   var sensor = routed_sensor()
   other = NodeId(4)
-  sensor.hear(Broadcast { from: other, route: costing(9), beacon: [me] }, 0)
+  sensor.hear(Broadcast { from: other, route: costing(9, edition: 2), beacon: [me] }, 0)
   _ = sensor.broadcast(1)
 
-  // The only way on is dearer than the way that the packet came, and may be just as stale.
+  // The only way on is dearer than the way that the packet came, and may be out of date too.
   _ = sensor.receive(Packet { ..from_child(0, cost: 4), from: parent }, 10)
   expect sensor.router.parent == other
   expect sensor.next_packet(10) is none and sensor.checks.size == 1
@@ -225,7 +230,7 @@ test "a change drops the surcharge, sends nothing, and keeps the parent and the 
   sensor.take_reading(0)
   sensor.change_battery(10)
   expect sensor.broadcast(10) is none
-  expect sensor.next_packet(10)?.route == Route { cost: 3, hops: 2, parent }
+  expect sensor.next_packet(10)?.route == Route { cost: 3, hops: 2, parent, edition: 1 }
 }
 
 test "a change doesn't cut a route check short" {

@@ -1,10 +1,9 @@
 // The rules that the station follows. It has mains power, and every route ends at it.
 import ./messages { Broadcast, Packet, Reading, Reply, is_due }
 import ./policy { Minute, Policy }
-import ./routing { NodeId, Route }
+import ./routing { Edition, NodeId, Route }
 
 pub const id = NodeId(0)
-const route = Route { cost: 0, hops: 0, parent: none }
 
 pub data Arrival { at: Minute, hops: Size }
 
@@ -13,10 +12,13 @@ pub type Station {
   policy: Policy,
   heard: List<NodeId> = [],  // The nodes for the next beacon to echo.
   owes_answer: Bool = false,
+  edition: Edition = 0,  // The number of its latest beacon.
 }
   claim every pub method except [receive] { @arrivals == old @arrivals }
 
 pub fn Station.new(policy: Policy) -> Station { Station { policy } }
+
+fn Station.route(self) -> Route { Route { cost: 0, hops: 0, parent: none, edition: @edition } }
 
 // Returns what the station broadcasts in this minute.
 pub fn Station.broadcast(edit self, now: Minute) -> Broadcast? {
@@ -25,7 +27,9 @@ pub fn Station.broadcast(edit self, now: Minute) -> Broadcast? {
   is_beacon = is_due(id, @policy.beacon_every, now)
   if not (is_beacon or @owes_answer) { return none }
   @owes_answer = false
-  Broadcast { from: id, route, beacon: if is_beacon { replace(edit @heard, []) } else { none } }
+  if is_beacon { @edition += 1 }
+  beacon: List<NodeId>? = if is_beacon { replace(edit @heard, []) } else { none }
+  Broadcast { from: id, route: @route(), beacon }
 }
 
 pub fn Station.hear(edit self, broadcast: Broadcast) {
@@ -52,13 +56,14 @@ pub fn Station.receive(edit self, packet: Packet, now: Minute) -> Reply {
     @arrivals[parcel.reading] = Arrival { at: now, hops: parcel.hops + 1 }
   }
 
-  Reply { route, is_accepted: true }
+  Reply { route: @route(), is_accepted: true }
 }
 
 test "a reading that arrives twice is kept once" {
   var station = Station.new(Policy { max_hops: 9 })
   reading = Reading { origin: NodeId(3), taken_at: 3 }
   parcel = messages.Parcel { reading, hops: 1 }
+  route = Route { cost: 1, hops: 1, parent: id, edition: 1 }
   for now in [4, 5] {
     expect station.receive(Packet { from: NodeId(1), to: id, route, parcel }, now).is_accepted
   }
@@ -66,17 +71,20 @@ test "a reading that arrives twice is kept once" {
   expect station.arrivals == Map.of_pairs([(reading, Arrival { at: 4, hops: 2 })])
 }
 
-test "a beacon echoes each beacon that was heard, once" {
+test "a beacon has the next edition, and echoes each beacon that was heard, once" {
   var station = Station.new(Policy { max_hops: 9 })
   station.hear(Broadcast { from: NodeId(1), route: none, beacon: [] })
   station.hear(Broadcast { from: NodeId(2), route: none })
   expect station.broadcast(29) is none
+  route = Route { cost: 0, hops: 0, parent: none, edition: 1 }
   expect station.broadcast(30) == Broadcast { from: id, route, beacon: [NodeId(1)] }
-  expect station.broadcast(60) == Broadcast { from: id, route, beacon: [] }
+  expect station.broadcast(60)
+    == Broadcast { from: id, route: Route { ..route, edition: 2 }, beacon: [] }
 }
 
-test "a question is answered once" {
+test "a question is answered once, with the latest beacon's route" {
   var station = Station.new(Policy { max_hops: 9 })
+  route = station.broadcast(0)?.route
   station.hear(Broadcast { from: NodeId(1), route: none, is_question: true })
   expect station.broadcast(1) == Broadcast { from: id, route }
   expect station.broadcast(2) is none
