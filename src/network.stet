@@ -19,14 +19,9 @@ pub type Network {
 }
   claim every index, sensor in @sensors { sensor.router.id == sensor_id(index) }
 
-  // Each reading that has been due was taken, or logged as lost.
+  // No reading that has been due is missing from the whole forest, whatever the radio did.
   claim every index in 0..@sensors.size {
     every taken_at in 0..@now { @has_taken(index, taken_at) }
-  }
-
-  // Whatever a sensor has passed on did reach another node, one hop further.
-  claim every sensor in @sensors {
-    every parcel in sensor.queue.passed_on { @has_had(parcel.reading, parcel.hops + 1) }
   }
 
   // All the charge that a battery has gained is what was missing from it at its listed changes.
@@ -35,53 +30,37 @@ pub type Network {
       == @jobs.sum(job => job.charge_added(sensor.router.id, sensor.battery.capacity))
   }
 
-// The reading is at the station, in a queue or in a log of losses.
-pub spec fn Network.accounts_for(self, reading: Reading) -> Bool {
-  @station.arrivals.has(reading) or any sensor in @sensors { sensor.queue.accounts_for(reading) }
+// The reading is at the station or in a queue, or is logged as lost at the time `since` or later.
+pub spec fn Network.accounts_for(self, reading: Reading, since: Int) -> Bool {
+  @station.arrivals.has(reading)
+    or any sensor in @sensors { sensor.queue.accounts_for(reading, since) }
 }
 
-// No reading that has been due is missing from the whole forest, whatever the radio did.
-pub proof fn no_reading_vanishes(network: Network, index: Int, taken_at: Minute) {
-  require 0 <= index < network.sensors.size and taken_at < network.now
-  require is_due(sensor_id(index), network.layout.policy.reading_every, taken_at)
-  claim network.accounts_for(Reading { origin: sensor_id(index), taken_at })
-
-  prove network.has_taken(index, taken_at)
-
-  follow_copies(network, Reading { origin: sensor_id(index), taken_at }, 0)
-}
-
-// The copy that has made the most hops wasn't passed on to a sensor, so it's accounted for. That's
-// so even if it went around a loop.
-proof fn follow_copies(network: Network, reading: Reading, hops: Size) {
-  require network.has_had(reading, hops)
-  claim network.accounts_for(reading)
-  decreases (1 << 56) - hops
-
-  if hops < 1 << 56 and network.has_had(reading, hops + 1) {
-    follow_copies(network, reading, hops + 1)
+// No loss in `before` is forgotten, and each reading that was in a queue then has arrived, is still
+// in one, or was logged as lost no earlier. So no last copy goes without a loss of its own.
+spec fn Network.keeps_track_of(self, before: Network) -> Bool {
+  every reading: Reading {
+    every since: Int {
+      if since <= before.now and before.accounts_for(reading, since) {
+        @accounts_for(reading, since)
+      }
+    }
   }
 }
 
-// The reading is at the station, or some sensor has had it after this many hops.
-spec fn Network.has_had(self, reading: Reading, hops: Int) -> Bool {
-  @station.arrivals.has(reading) or any sensor in @sensors { sensor.queue.has_had(reading, hops) }
-}
-
-// No node has lost track of a reading since `before`, in the same minute of the same forest.
-spec fn Network.has_had_all_of(self, before: Network) -> Bool {
+// The same, within one minute of the same forest.
+spec fn Network.carries_on_from(self, before: Network) -> Bool {
   @now == before.now
     and @layout == before.layout
     and @sensors.size == before.sensors.size
-    and (every reading, _ in before.station.arrivals { @station.arrivals.has(reading) })
-    and every index, sensor in @sensors { sensor.queue.has_had_all_of(before.sensors[index].queue) }
+    and @keeps_track_of(before)
 }
 
-// The sensor took the reading that was due at this time, if there was one, or logged it as lost.
-spec fn Network.has_taken(self, index: Int, taken_at: Minute) -> Bool {
+// If the sensor had a reading due at this time, it's accounted for.
+pub spec fn Network.has_taken(self, index: Int, taken_at: Minute) -> Bool {
   if 0 <= index < @sensors.size
       and is_due(sensor_id(index), @layout.policy.reading_every, taken_at) {
-    @sensors[index].queue.has_had(Reading { origin: sensor_id(index), taken_at }, 0)
+    @accounts_for(Reading { origin: sensor_id(index), taken_at }, 0)
   }
 }
 
@@ -132,6 +111,7 @@ fn Network.new(layout: Layout, seed: Int) -> Network {
 // The nodes take turns, so transmissions never collide.
 fn Network.run_minute(edit self) {
   claim @now == old @now + 1 and @layout == old @layout and @sensors.size == old @sensors.size
+  claim @keeps_track_of(old self)
 
   // Charge only rises in a minute for which its change is listed.
   claim every index, sensor in @sensors {
@@ -159,7 +139,7 @@ fn Network.run_minute(edit self) {
 }
 
 fn Network.send_crew(edit self, trip: Trip) {
-  claim @has_had_all_of(old self)
+  claim @carries_on_from(old self)
   claim every index, sensor in @sensors {
     identical(sensor, old @sensors[index]) or @lists_change(index, @now)
   }
@@ -172,7 +152,7 @@ fn Network.send_crew(edit self, trip: Trip) {
 }
 
 fn Network.run_turn(edit self, index: Int) {
-  claim @has_had_all_of(old self) and @has_taken(index, @now)
+  claim @carries_on_from(old self) and @has_taken(index, @now)
   claim @has_gained_no_charge(old self)
 
   // Only what a sensor offers goes on the air, and each try is paid for.
@@ -244,7 +224,8 @@ fn Network.run_turn(edit self, index: Int) {
 fn Network.make_try(edit self, index: Int, packet: Packet) {
   proved require 0 <= index < @sensors.size
     and @sensors[index].queue.parcels.first() == packet.parcel
-  claim @has_had_all_of(old self)
+  require packet.to != sensor_id(index)
+  claim @carries_on_from(old self)
   claim @has_gained_no_charge(old self)
   claim @sensors[index].battery.left < old @sensors[index].battery.left
 
@@ -253,7 +234,7 @@ fn Network.make_try(edit self, index: Int, packet: Packet) {
 }
 
 fn Network.spread(edit self, broadcast: Broadcast) {
-  claim @has_had_all_of(old self)
+  claim @carries_on_from(old self)
   claim @has_gained_no_charge(old self)
 
   for id in @radio.listeners(broadcast.from) {
@@ -267,10 +248,13 @@ fn Network.spread(edit self, broadcast: Broadcast) {
 
 // Carries a packet out and its reply back. Either can be lost, and the sender can't tell which.
 fn Network.exchange(edit self, packet: Packet) -> Reply? {
-  claim @has_had_all_of(old self)
-  claim every index, sensor in @sensors { sensor.has_sent_nothing(old @sensors[index]) }
+  claim @carries_on_from(old self)
+  claim every index, sensor in @sensors { sensor.keeps_first(old @sensors[index]) }
   claim every index, sensor in @sensors { sensor.battery.left <= old @sensors[index].battery.left }
-  claim if result?.is_accepted == true { @has_had(packet.parcel.reading, packet.parcel.hops + 1) }
+  claim if result?.is_accepted == true {
+    @station.arrivals.has(packet.parcel.reading)
+      or @sensors[sensor_index(packet.to)].queue.accounts_for(packet.parcel.reading, @now)
+  }
 
   if not @radio.carries(packet.from, packet.to) { return none }
   reply = if packet.to == station.id {

@@ -16,15 +16,11 @@ pub type Queue {
   pub readonly parcels: Deque<Parcel> = Deque(),  // The oldest is first.
   pub readonly losses: List<Loss> = [],
   pub readonly misses: Size = 0,  // The first parcel's unanswered tries in a row.
-
-  // Every parcel that a parent has accepted. Only proofs keep this, to follow a reading onward.
-  pub readonly passed_on: ProofOnly<List<Parcel>> = proof_only([]),
 }
   claim @parcels.size <= @capacity
-  claim every pub method { @has_had_all_of(old self) }
   claim every pub method except [pass_on_first] {
     every reading: Reading {
-      if (old self).accounts_for(reading) { @accounts_for(reading) }
+      if (old self).accounts_for(reading, 0) { @accounts_for(reading, 0) }
     }
   }
 
@@ -34,25 +30,16 @@ pub spec fn Queue.holds(self, reading: Reading) -> Bool {
   any parcel in @parcels { parcel.reading == reading }
 }
 
-// The reading is either here, or logged as lost.
-pub spec fn Queue.accounts_for(self, reading: Reading) -> Bool {
-  @holds(reading) or any loss in @losses { loss.reading == reading }
+// The reading is either here, or logged as lost at the time `since` or later.
+pub spec fn Queue.accounts_for(self, reading: Reading, since: Int) -> Bool {
+  @holds(reading) or any loss in @losses { loss.reading == reading and loss.at >= since }
 }
 
-// The reading has been here after this many hops: that copy is still here or was passed on, or the
-// reading is logged as lost.
-pub spec fn Queue.has_had(self, reading: Reading, hops: Int) -> Bool {
-  opaque
-
-  (any parcel in @parcels { parcel.reading == reading and parcel.hops == hops })
-    or (any parcel in @passed_on { parcel.reading == reading and parcel.hops == hops })
-    or any loss in @losses { loss.reading == reading }
-}
-
-pub spec fn Queue.has_had_all_of(self, before: Queue) -> Bool {
+// No loss in `before` has left the log, and what it held is still here or was lost just now.
+pub spec fn Queue.keeps_track_of(self, before: Queue, now: Minute) -> Bool {
   every reading: Reading {
-    every hops: Int {
-      if before.has_had(reading, hops) { @has_had(reading, hops) }
+    every since: Int {
+      if since <= now and before.accounts_for(reading, since) { @accounts_for(reading, since) }
     }
   }
 }
@@ -74,12 +61,9 @@ pub fn Queue.pass_on_first(edit self) {
   require not @parcels.is_empty()
   claim @parcels.items() == (old @parcels).items()[1..] and @misses == 0
   claim every reading: Reading {
-    if (old self).accounts_for(reading) and reading != old @parcels[0].reading {
-      @accounts_for(reading)
-    }
+    if (old self).holds(reading) and reading != old @parcels[0].reading { @holds(reading) }
   }
 
-  @passed_on = proof_only(@passed_on + [@parcels[0]])
   @remove_first()
 }
 
@@ -93,6 +77,7 @@ fn Queue.remove_first(edit self) -> ignorable Parcel {
 // Counts an unanswered try, and gives the first parcel up if that was its last.
 pub fn Queue.record_miss(edit self, max_tries: Count, now: Minute) {
   require not @parcels.is_empty()
+  claim @keeps_track_of(old self, now)
   claim if old @misses + 1 < max_tries {
     @misses == old @misses + 1 and @losses == old @losses
   } else {
@@ -111,6 +96,7 @@ pub fn Queue.record_miss(edit self, max_tries: Count, now: Minute) {
 pub fn Queue.record_refusal(edit self) { @misses = 0 }
 
 pub fn Queue.lose_all(edit self, cause: Cause, now: Minute) {
+  claim @keeps_track_of(old self, now)
   claim @losses.size == old @losses.size + old @parcels.size
   claim every at, loss in old @losses { @losses[at] == loss }
 

@@ -47,16 +47,12 @@ pub type Sensor {
   // No reading vanishes. `finish_try` has its own claim, since it can hand one on.
   claim every pub method except [finish_try] {
     every reading: Reading {
-      if (old @queue).accounts_for(reading) { @queue.accounts_for(reading) }
+      if (old @queue).accounts_for(reading, 0) { @queue.accounts_for(reading, 0) }
     }
   }
 
-  // A repeat is only recognized if the parcel really was queued, and that's never forgotten.
-  claim every _, parcel in @last_accepted { @queue.has_had(parcel.reading, parcel.hops + 1) }
-  claim every pub method { @queue.has_had_all_of(old @queue) }
-
-  // Only a try passes a reading on, and until then the oldest stays first.
-  claim every pub method except [finish_try] { @has_sent_nothing(old self) }
+  // Until a try passes it on, the oldest reading stays first.
+  claim every pub method except [finish_try] { @keeps_first(old self) }
 
   // The log of losses only grows, and the reason that each new one states is true.
   claim every pub method {
@@ -106,12 +102,11 @@ spec fn Sensor.has_paid(self, before: Sensor, use: Use, now: Minute) -> Bool {
   @battery.has_paid(before.battery, use) and (@battery.left > 0 or @drained_at == now)
 }
 
-// Says that no parcel was passed on since `before`, and that the first one wasn't overtaken.
-pub spec fn Sensor.has_sent_nothing(self, before: Sensor) -> Bool {
-  @queue.passed_on == before.queue.passed_on
-    and (before.queue.parcels.is_empty()
-      or @queue.parcels.is_empty()
-      or @queue.parcels[0] == before.queue.parcels[0])
+// Says that the first parcel hasn't been overtaken since `before`.
+pub spec fn Sensor.keeps_first(self, before: Sensor) -> Bool {
+  before.queue.parcels.is_empty()
+    or @queue.parcels.is_empty()
+    or @queue.parcels[0] == before.queue.parcels[0]
 }
 
 pub spec fn Sensor.wait_end(self) -> Minute { @paused_until }
@@ -160,6 +155,7 @@ pub fn Sensor.route(self) -> Route? {
 // Returns what the sensor broadcasts in this minute. One broadcast can be a beacon, a question and
 // an answer all at once.
 pub fn Sensor.broadcast(edit self, now: Minute) -> Broadcast? {
+  claim @queue.keeps_track_of(old @queue, now)
   claim if result is some(sent) {
     @has_paid(old self, if sent.beacon is none { :route_check } else { :beacon }, now)
   } else {
@@ -212,6 +208,7 @@ fn Sensor.end_beacon_period(edit self, now: Minute) -> List<NodeId> {
 }
 
 pub fn Sensor.hear(edit self, broadcast: Broadcast, now: Minute) {
+  claim identical(@queue, old @queue)
   claim @router.has_dated_switches(old @router, now)
   claim @router.has_links_of(old @router)
   claim if not @battery.is_drained() {
@@ -245,8 +242,8 @@ pub fn Sensor.hear(edit self, broadcast: Broadcast, now: Minute) {
 }
 
 pub fn Sensor.take_reading(edit self, now: Minute) {
-  claim @queue.accounts_for(Reading { origin: @router.id, taken_at: now })
-  claim @queue.has_had(Reading { origin: @router.id, taken_at: now }, 0)
+  claim @queue.accounts_for(Reading { origin: @router.id, taken_at: now }, now)
+  claim @queue.keeps_track_of(old @queue, now)
   claim identical(@router, old @router)
 
   // With charge and room, the reading joins the end of the queue.
@@ -324,17 +321,13 @@ pub fn Sensor.finish_try(edit self, reply: Reply?, now: Minute) {
 
   // Only the reading that the parent accepted may go without a trace.
   claim every reading: Reading {
-    if (old @queue).accounts_for(reading) and not @queue.accounts_for(reading) {
-      reply?.is_accepted == true and reading == (old @queue).parcels[0].reading
+    every since: Int {
+      if since <= now and (old @queue).accounts_for(reading, since) {
+        @queue.accounts_for(reading, since)
+          or (reply?.is_accepted == true and reading == (old @queue).parcels[0].reading)
+      }
     }
   }
-
-  claim @queue.passed_on
-    == if reply?.is_accepted == true {
-      old @queue.passed_on + [old @queue.parcels[0]]
-    } else {
-      old @queue.passed_on
-    }
 
   parent = @router.parent else panic("a packet is only sent to a parent")
   @router.record_try(parent, reply is not none, now)
@@ -358,15 +351,14 @@ pub fn Sensor.receive(edit self, packet: Packet, now: Minute) -> Reply? {
   claim (result is none) == (old @battery).is_drained()
   claim if result is none { @battery == old @battery } else { @has_paid(old self, :reply, now) }
 
-  // What's accepted has been queued, now or when it first came. Only a repeat may have left again.
-  claim if result?.is_accepted == true {
-    @queue.has_had(packet.parcel.reading, packet.parcel.hops + 1)
-      and (@queue.accounts_for(packet.parcel.reading)
-        or old @last_accepted.get(packet.from) == packet.parcel)
-  }
+  // A sender gives up its copy once it's accepted, so this sensor has to have one to go on with,
+  // or lose that just now, with its battery.
+  claim if result?.is_accepted == true { @queue.accounts_for(packet.parcel.reading, now) }
+  claim @queue.keeps_track_of(old @queue, now)
 
-  // A sender's repeat isn't queued twice, whoever else has sent something in between.
-  claim if old @last_accepted.get(packet.from) == packet.parcel {
+  // A sender's repeat of what's still here isn't queued twice, whoever else has sent in between.
+  claim if old @last_accepted.get(packet.from) == packet.parcel
+      and (old @queue).holds(packet.parcel.reading) {
     @queue.parcels.size <= old @queue.parcels.size
   }
 
