@@ -8,7 +8,7 @@
 1. A sensor leaves a working parent only for an improvement greater than the margin.
 2. A sensor never stays on a dead route, or on one that's dearer by more than the margin, when it knows a better one. News that went stale when it lost a route doesn't count as knowing one.
 3. A packet from a supposedly cheaper node is not forwarded until the route has been checked.
-4. Every reading is listed once, as delivered, queued or lost for a stated reason. That fate is true, however often sensors drain and restart.
+4. Every reading is listed once, as delivered, queued or lost for a stated reason. That fate is true, however often sensors drain and restart. A lost reading is listed with the time, place and reason of its last copy's loss.
 5. A nearly drained relay is spared when there's a reasonable way around it, and still used when there isn't.
 6. Every transmission is paid for, and a drained sensor sends nothing.
 7. The same layout and seed give the same report.
@@ -44,6 +44,7 @@
 - A relay accepts a packet with its last unit of charge, and loses that reading with the rest of its queue.
 - A reading that finds room when it's due is taken before the sensor sends anything. One that finds the queue full waits while the sensor broadcasts and tries to send, and is taken as soon as a try leaves room, even by running out of tries. It's lost as "queue full" if the turn ends with no room, and as "sensor already dead" if the sensor drains first, even on the try that makes room.
 - A relay with a full queue refuses a packet, and its sender tries again in the next minute. So "queue full" only ever loses a sensor's own new reading.
+- A relay only passes over a repeated packet while it still holds that reading. After that it queues it afresh, even if the first copy went on to arrive, so a lost reply can cost a second trip.
 - A lost reply can leave two copies of a reading. It's delivered if either arrives, else queued if either is held, and else lost with the last copy. If two sensors hold it, or lost it in the same minute, the report names the later one in the layout.
 - The readings that a dead sensor would have taken are listed as lost.
 - The crew works at 12:00, before any node's turn, so a sensor that it restarts takes a reading that's due in that minute. A change sends nothing, and neighbors learn of it only from later messages.

@@ -82,7 +82,7 @@ The nodes' rules are in src/sensor.stet, src/routing.stet, src/link.stet and src
 - It only skips the check if, once it has learned the packet's news, its own route is cheaper than the cost in the packet. That's judged when the packet arrives, and not again when it's forwarded.
 - The reason that it logs for losing a reading is true: its queue was full, the tries ran out, its battery drained just then, or it was already dead.
 - Its queue never holds more than its size, and a full queue only ever loses the new reading.
-- It refuses a packet only if its queue is full. It accepts one only if it queues that copy, or has had the reading before.
+- It refuses a packet only if its queue is full. It accepts one only if it then holds a copy, or loses that in the same minute.
 - Each broadcast, try and reply takes one unit of charge and is booked to its use. Nothing else takes any, and a drained sensor sends nothing.
 - Only a change adds charge, and it fills the battery exactly. The charge is never above capacity, and start plus added equals transmissions plus what's left.
 - If it still has charge, a change alters only its battery. If it has drained, it forgets its links, routes and remembered packets, logs the loss of any parent, and keeps its logs.
@@ -92,6 +92,7 @@ The nodes' rules are in src/sensor.stet, src/routing.stet, src/link.stet and src
 
 **Proved for the whole forest,** whatever the radio loses:
 - Each reading that was due is at the station, in a queue or in a log of losses, even after lost replies, repeats, loops and restarts.
+- A reading that's in a queue as a minute begins has arrived by the end of any later one, or is still in a queue, or has a loss logged no earlier than that first minute. So no last copy goes without a loss of its own.
 - The ledger that the report is written from has each of those readings once, and no others. A reading is delivered if a copy arrived, else queued at a sensor that holds it, and else lost with the latest loss that was logged for it.
 - A sensor's charge only rises in a minute for which its change is listed, and its `added` is the sum of capacity less charge left over its listed changes.
 - The station only records a reading when it's handed a packet that holds it, with that time and its hops.
@@ -100,15 +101,13 @@ The nodes' rules are in src/sensor.stet, src/routing.stet, src/link.stet and src
 - In its turn, a sensor sends only what its rules allow, pays for each try, and goes on until it has nothing that it may send.
 - The simulation reaches the end of the last day without looping forever.
 
-**It isn't proved that a lost reading's last copy went at the time, or for the reason, that's listed.** A relay accepts a repeated packet without queuing it, even if it has since lost its own copy. So a reading that could still have come home can be dropped, and listed with the relay's earlier loss (bug 1 in REVIEWS.md).
-
 The proofs are about runs that finish: they don't rule out running out of memory, or a failed run-time check. Those above begin with a layout that has been read, and stop at the ledger, the sensors' logs and the crew's list.
 
 **Proved for a layout:** a line below a season that begins after day 1 can't change the settings, the nodes, an earlier season or the crew's work before that season.
 
 **Checked by the compiler:** nothing uses the clock or real randomness, and only src/main.stet does input and output, so a layout and a seed decide the report.
 
-**Checked at run time:** that arithmetic doesn't overflow, that indexes are in range, and that a sensor only finishes a try when it has a reading and a parent.
+**Checked at run time:** that arithmetic doesn't overflow, that indexes are in range, that no sensor sends to itself, and that a sensor only finishes a try when it has a reading and a parent.
 
 **Only tested:**
 - That the estimates approach the true costs, and that routes take within 20% of the fewest possible tries on random grids.

@@ -46,6 +46,17 @@ pub spec fn Queue.keeps_track_of(self, before: Queue, now: Minute) -> Bool {
 
 pub fn Queue.is_full(self) -> Bool { @parcels.size == @capacity }
 
+// Looks from the back, since a reading that's asked about has nearly always just come.
+pub fn Queue.has_copy_of(self, reading: Reading) -> Bool {
+  claim result == @holds(reading)
+
+  for at in reverse 0..@parcels.size {
+    if @parcels[at].reading == reading { return true }
+  }
+
+  false
+}
+
 pub fn Queue.push(edit self, parcel: Parcel) {
   proved require not @is_full()
 

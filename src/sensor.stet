@@ -454,8 +454,10 @@ fn Sensor.accept(edit self, packet: Packet) -> Bool {
   proved require not @battery.is_drained()
 
   // A sender that missed the reply tries the same parcel again. One that comes back around a loop
-  // has made more hops, so it isn't mistaken for a repeat and thrown away.
-  if @last_accepted.get(packet.from) == packet.parcel { return true }
+  // has made more hops, so it isn't mistaken for a repeat and thrown away. Nor is a repeat
+  // whose first copy has left, since that may have been lost, here or further on.
+  is_repeat = @last_accepted.get(packet.from) == packet.parcel
+  if is_repeat and @queue.has_copy_of(packet.parcel.reading) { return true }
   if @queue.is_full() { return false }
   @last_accepted[packet.from] = packet.parcel
   @queue.push(Parcel { ..packet.parcel, hops: packet.parcel.hops + 1 })

@@ -101,6 +101,20 @@ test "a repeated packet is queued once, but one that went around a loop is queue
   expect sensor.queue.parcels.size == 2
 }
 
+test "a repeated packet is queued again once its first copy has left, or refused if there's no room" {
+  var sensor = routed_sensor()
+  _ = sensor.receive(from_child(0), 1)
+  reply: Reply? = each(accepted, none)
+  while not sensor.queue.parcels.is_empty() { sensor.finish_try(reply, 2) }
+  is_full = each(false, true)
+  if is_full {
+    for now in 3..5 { sensor.take_reading(now) }
+  }
+
+  expect sensor.receive(from_child(0), 5)?.is_accepted == not is_full
+  expect sensor.queue.parcels.has(from_child(0, hops: 1).parcel) == not is_full
+}
+
 test "a full queue refuses a packet and loses a new reading" {
   var sensor = routed_sensor()
   for now in 0..3 { sensor.take_reading(now) }
