@@ -38,6 +38,15 @@ test "a reading with two lost copies is listed with the later loss, in either or
     and loss.at == 9
 }
 
+test "a copy that outlasts its relay's by a few tries is the last one" {
+  // r drains on its first reply, which c can't hear, and c tries four more times.
+  nodes = "station s; sensor c 9999; sensor r 9999 52; link s r 100%; link r c 100%"
+  listed = fates(
+    "set days 2; set tries 5; set reading-every 1440; {nodes}; season storm 2; link c r 100% 0%"
+  )
+  expect listed[2] is :lost(by, loss) and by == NodeId(1) and loss.cause == :out_of_tries
+}
+
 // A sensor whose last unit of charge went on accepting the first sensor's first reading.
 fn loser(id: Int, now: Int) -> Sensor {
   var sensor = Sensor.new(NodeId(id), Policy { max_hops: 2 }, Battery.new(1, 1))
