@@ -2,6 +2,7 @@ import random
 import ./forests { Forest }
 import ./layout { Link, Season }
 import ./layout_file
+import ./ledger
 import ./policy { Policy }
 import ./routing { NodeId }
 
@@ -502,6 +503,28 @@ test "in large stands behind one link of 18% or better, spare links add under 30
   (whole, bare) = (run(plan, seed), run(without_spare_links(plan), seed))
   expect 100 * whole.transmissions() * bare.station.arrivals.size
     < 130 * bare.transmissions() * whole.station.arrivals.size
+}
+
+test "of two copies that are lost in one minute, the one that's listed is the one that went last" {
+  (sender, relay) = each((a, b), (b, a))
+  tries = each(1..=4)
+  replies = each(1..=2 * tries)
+
+  // The relay has charge for this many replies, after any beacon, and the sender can't hear them.
+  charge = replies + if relay == a { 1 } else { 0 }
+  sites = ["sensor sender 99", "sensor relay {charge}"]
+  text = "set reading-every 1;set tries {tries};station s;{sites[Int(sender) - 1]};{sites[Int(relay) - 1]};link sender relay 100% 0%"
+  var network = Network.new(layout_file.parse(text.replace(";", "\n")), 1)
+  route = routing.Route { cost: 1, hops: 1, parent: station.id, edition: 1 }
+  network.sensors[sensor_index(sender)].hear(Broadcast { from: relay, route, beacon: [sender] }, 0)
+
+  // At its first beacon, the sender finds that route, and tries two or three readings in a row.
+  while network.now <= Int(sender) { network.run_minute() }
+  first = ledger.entries(network).first_where(entry => entry.reading.origin == sender)
+  expect first?.fate is some(:lost(by, loss))
+    and loss.at == Int(sender)
+    and (by, loss.cause)
+      == if replies > tries { (relay, :battery_drained) } else { (sender, :out_of_tries) }
 }
 
 test "the crew comes before any node's turn" {
