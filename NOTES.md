@@ -45,7 +45,7 @@
 - A reading that finds room when it's due is taken before the sensor sends anything. One that finds the queue full waits while the sensor broadcasts and tries to send, and is taken as soon as a try leaves room, even by running out of tries. It's lost as "queue full" if the turn ends with no room, and as "sensor already dead" if the sensor drains first, even on the try that makes room.
 - A relay with a full queue refuses a packet, and its sender tries again in the next minute. So "queue full" only ever loses a sensor's own new reading.
 - A relay only passes over a repeated packet while it still holds that reading. After that it queues it afresh, even if the first copy went on to arrive, so a lost reply can cost a second trip.
-- A lost reply can leave two copies of a reading. It's delivered if either arrives, else queued if either is held, and else lost with the last copy. If two sensors hold it, or lost it in the same minute, the report names the later one in the layout.
+- A lost reply can leave two copies of a reading. It's delivered if either arrives, else queued if either is held, and else lost with the last copy. If two sensors hold it, the report names the later one in the layout. Losses in one minute go by the order that they happened in, and in one try the relay's comes before the sender's.
 - The readings that a dead sensor would have taken are listed as lost.
 - The crew works at 12:00, before any node's turn, so a sensor that it restarts takes a reading that's due in that minute. A change sends nothing, and neighbors learn of it only from later messages.
 - A visit changes even a full battery. That adds nothing, but is listed and counted, and starts the battery's average again.

@@ -117,6 +117,7 @@ The proofs are about runs that finish: they don't rule out running out of memory
 - That beacons go out on time, and that the station echoes them, numbers its own and advertises a cost of 0.
 - That a parent which was found dead isn't taken back until the link has really worked again, unless a restart makes the sensor forget that.
 - That a sensor which holds its data, when it could be making room, is always in a route check that the report lists.
+- That of two copies lost in the same minute, the one that's listed went last.
 - That loops end. This is tried on rings of 5 to 21 sensors that are cut off while in a loop, and on generated forests of five whose links stop changing.
 - That the surcharge makes a forest's traffic go around a nearly drained relay, and that the relay is still used if it's the only way.
 - That each node gets the layout's settings and battery, and the right time, and that the radio carries each message to the right nodes, by the layout's chances and seasons.

@@ -31,8 +31,9 @@ test "a reading that its sender gave up on is still delivered if only the reply 
 
 test "a reading with two lost copies is listed with the later loss, in either order" {
   reading = Reading { origin: NodeId(1), taken_at: 1 }
-  (first, second, last_loser) = each((5, 9, 2), (9, 5, 1), (9, 9, 2))
-  expect undelivered_fates([loser(1, first), loser(2, second)]).get(reading)
+  (first, second, last_loser) = each((5, 9, 2), (9, 5, 1), (9, 9, 1), (9, 9, 2))
+  last_losers = Map.of_pairs([(reading, NodeId(last_loser))])
+  expect undelivered_fates([loser(1, first), loser(2, second)], last_losers).get(reading)
       is some(:lost(by, loss))
     and by == NodeId(last_loser)
     and loss.at == 9
@@ -79,6 +80,10 @@ test "in any forest, each reading is listed once, with a fate that the nodes bea
       :queued(holder) => expect holders.has(holder)
       :lost(by, loss) => {
         expect holders == [] and loss.reading == reading
+        if loss.cause is :out_of_tries | :battery_drained {
+          expect forest.last_losers.get(reading) == by
+        }
+
         expect forest.sensors[Int(by) - 1].queue.losses.has(loss)
         expect forest.sensors.all(sensor => {
           sensor.queue.losses.all(other => other.reading != reading or other.at <= loss.at)

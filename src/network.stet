@@ -5,6 +5,7 @@ import ./layout { Layout, Trip, sensor_id, sensor_index }
 import ./messages { Broadcast, Packet, Reading, Reply, is_due }
 import ./policy { Minute, minutes_per_day }
 import ./radio { Radio }
+import ./routing { NodeId }
 import ./sensor { Sensor }
 import ./station { Station }
 
@@ -15,6 +16,10 @@ pub type Network {
   pub readonly radio: Radio,
   pub readonly now: Minute = 0,
   pub readonly jobs: List<Job> = [],  // By time, and then in the layout's order.
+
+  // Who last lost a copy of each reading. The sensors' logs only tell the minute, and the layout's
+  // order doesn't settle a tie, since a relay can drain in another sensor's turn.
+  pub readonly last_losers: Map<Reading, NodeId> = Map(),
   seasons_begun: Size = 0,
 }
   claim every index, sensor in @sensors { sensor.router.id == sensor_id(index) }
@@ -195,7 +200,11 @@ fn Network.run_turn(edit self, index: Int) {
   is_reading_due = is_due(sensor_id(index), @layout.policy.reading_every, @now)
   needs_room = is_reading_due and @sensors[index].queue.is_full()
   if is_reading_due and not needs_room { @sensors[index].take_reading(@now) }
-  if @sensors[index].broadcast(@now) is some(broadcast) { @spread(broadcast) }
+  logged = @sensors[index].queue.losses.size
+  if @sensors[index].broadcast(@now) is some(broadcast) {
+    note_losses(edit @last_losers, @sensors[index], logged)
+    @spread(broadcast)
+  }
 
   // The reading waits until there's room, or the sensor can send no more. A sensor in a route check
   // offers no packet even now, since its queue may hold the one that began the check.
@@ -230,7 +239,15 @@ fn Network.make_try(edit self, index: Int, packet: Packet) {
   claim @sensors[index].battery.left < old @sensors[index].battery.left
 
   reply = @exchange(packet)
+  logged = @sensors[index].queue.losses.size
   @sensors[index].finish_try(reply, @now)
+  note_losses(edit @last_losers, @sensors[index], logged)
+}
+
+// Notes the copies that a transmission has just cost a sensor, which had logged this many losses
+// before it.
+fn note_losses(edit last_losers: Map<Reading, NodeId>, sensor: Sensor, logged: Size) {
+  for loss in sensor.queue.losses[logged..] { last_losers[loss.reading] = sensor.router.id }
 }
 
 fn Network.spread(edit self, broadcast: Broadcast) {
@@ -260,7 +277,11 @@ fn Network.exchange(edit self, packet: Packet) -> Reply? {
   reply = if packet.to == station.id {
     @station.receive(packet, @now)
   } else {
-    try @sensors[sensor_index(packet.to)].receive(packet, @now)
+    relay = sensor_index(packet.to)
+    logged = @sensors[relay].queue.losses.size
+    answer = try @sensors[relay].receive(packet, @now)
+    note_losses(edit @last_losers, @sensors[relay], logged)
+    answer
   }
 
   if @radio.carries(packet.to, packet.from) { reply } else { none }
