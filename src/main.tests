@@ -1139,6 +1139,57 @@ test "a copy that outlasts one that was lost beyond its relay comes home" with s
   })
 }
 
+test "a slip in a number, a name or the days is reported with its line" with scenarios {
+  with_tool(() => {
+    (input, message) = each(
+      (
+        "set days 1\nstation s\nsensor z 50 0\nsensor a 50 000\nlink s a 100%\n",
+        "line 4: expected a charge with no leading zero, not 000 (numbers have no spaces)",
+      ),
+      (
+        "set days 1\r\nstation s\rsensor (none) 500\n",
+        "line 3: a node can't be named (none), which the report uses for something else",
+      ),
+      (
+        "station s\nsensor a 500\nset days 3661\n",
+        "line 3: expected a whole number from 1 to 3660, not 3661",
+      ),
+    )
+
+    expect run_command("", input: input)
+      == CommandResult { exit_code: 1, stderr: "forest: {message}\n" }
+  })
+}
+
+test "a lone carriage return ends a comment" with scenarios {
+  with_tool(() => {
+    input = "set days 1\r\nstation s\nsensor a 500\r# the only link\rlink s a 100%\r"
+    expect run_command("--summary", input: input).stdout == """
+      1 sensor over 1 day
+      readings                   24
+      delivered                  24
+      queued                      0
+      lost                        0
+      parent switches             1
+      route checks                0
+      data tries per delivery  1.00
+
+      Seasons
+      season  first day  readings  delivered  queued  lost
+      start           1        24         24       0     0
+
+      Battery use, in transmissions
+      sensor  start  data  replies  beacons  checks  left  state
+      a         500    24        0       48       0   428  85%
+
+      Routes at the end
+      sensor  parent  hops  cost  learned link  true link
+      a       s          1  1.02          1.02       1.00
+
+      """
+  })
+}
+
 test "a reader that goes away ends the tool with 141" with scenarios {
   with_tool(() => {
     process = start_command("storm")
