@@ -19,8 +19,11 @@ pub data Round { days: Count, spares: Count? = none }
 // What the crew is to do on one day.
 pub data Trip { visits: Set<NodeId> = Set(), round: Round? = none }
 
+pub const max_days = 3660
+pub type RunDays = Int where 1 <= it <= max_days
+
 pub data Layout {
-  days: Count,
+  days: RunDays,
   policy: Policy,
   station_name: Text,
   sites: List<Site>,                // One for each sensor.

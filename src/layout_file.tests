@@ -130,6 +130,29 @@ test "a day has at most one round, even after the run" {
     and e == Invalid { line: 20, message: "there's already a round on day {day}" }
 }
 
+test "any mix of line endings gives the same layout, and the same line numbers" (
+  choices: [u8; 17],
+) {
+  var text = ""
+  for index, line in sample.lines() {
+    // A space keeps a blank line's LF from joining the CR before it.
+    text += " {line}{["\n", "\r", "\r\n"][Int(choices[index]) % 3]}"
+  }
+
+  expect parse(text) == parse(sample)
+  expect parse("{text}tower t") fails Invalid { line: 18, .. }
+}
+
+test "a charge is read only if it has no leading zero" {
+  (sign, zeros, charge) = (each("", "+"), each(0..=3), each(0, 1, 10, 50, 100))
+  text = "station s\nsensor a 100 {sign}{"0".repeat(zeros)}{charge}"
+  if zeros == 0 {
+    expect parse(text).sites[0].battery.left == charge
+  } else {
+    expect parse(text) fails Invalid { line: 2, .. }
+  }
+}
+
 expect parse("") fails Invalid { line: none, message: "there's no station" }
 expect parse("set margin {each("-1", "0.125", "1000000.01", "lots")}") fails Invalid { line: 1, .. }
 

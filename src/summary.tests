@@ -1,4 +1,5 @@
 import ./forests { Forest }
+import ./layout_file
 
 // Returns the numbers in the first row that has this label, which is 0 if the row is left out.
 fn numbers_in(tables: Str, label: Str) -> List<Int> {
@@ -12,6 +13,20 @@ fn charges_replaced(tables: Str, name: Str) -> List<Int> {
     (word, _) = (try line.cut_text("  {name}: changed, ").1).cut(' ')
     if word == "drained" { 0 } else { word.to_int() }
   })
+}
+
+test "in any forest, no mark that the report puts in brackets can be a node's name" (
+  sample: Forest,
+) {
+  forest = network.run(sample.layout(has_crew: true), sample.seed)
+  var printed = text(forest, ledger.entries(forest))
+  report.switches(forest, piece => printed.add(piece))
+  report.checks(forest, piece => printed.add(piece))
+  for mark in Set.of(printed.replace(",", "").words().filter(word => word.starts_with("("))) {
+    for line in ["station {mark}", "sensor {mark} 9"] {
+      expect layout_file.parse(line) fails layout_file.Invalid { line: 1, .. }
+    }
+  }
 }
 
 test "in any forest, the printed readings and tables agree" (sample: Forest) {
