@@ -22,13 +22,15 @@ With no file, it reads the layout from standard input. It exits with 1 for a mis
     visit 45 oak               # a crew changes oak's battery on day 45
     round 60 30 2              # and on day 60, up to 2 that are good for fewer than 30 days
 
+Numbers have no spaces, so write `50000`: a charge with a leading zero, as in `50 000`, is refused. No node can be named `(none)` or `(drained)`. A line ends with a line feed, a carriage return, or the two as CR LF.
+
 Declare a node before you link it, and list the seasons in order. A link stays as it is until a later season sets it again, and `0%` cuts it. `set`, `sensor` and `station` lines apply to the whole run, so they're refused below a season that begins after day 1.
 
 **Links below about 18% go down by chance, and lose many readings.** A link counts as down after at most 200 misses in a row, and one that weak takes most of a day to come back. Twelve sensors whose only way out is a 15% link deliver just over half of their readings.
 
 | `set` | Default | Meaning |
 |-|-|-|
-| `days` | 30 | The length of the run |
+| `days` | 30 | The length of the run, up to 3660 |
 | `reading-every` | 60 | Minutes between a sensor's readings |
 | `beacon-every` | 30 | Minutes between a node's beacons |
 | `margin` | 1.5 | A new parent has to save more tries than this |

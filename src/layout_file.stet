@@ -1,6 +1,6 @@
 // Reads a layout from its text. README.md describes the format.
 import ./battery { Battery, Charge }
-import ./layout { Layout, Link, Round, Season, Site, Trip, sensor_id }
+import ./layout { Layout, Link, Round, RunDays, Season, Site, Trip, max_days, sensor_id }
 import ./link { Cost }
 import ./policy { Count, ExtraCost, Percent, Policy, max_extra_cost, max_number }
 import ./routing { NodeId }
@@ -12,7 +12,7 @@ pub data Invalid { line: Int?, message: Text }
 data Mistake { message: Text }
 
 type Draft {
-  days: Count = 30,
+  days: RunDays = 30,
   policy: Policy = Policy { max_hops: 0 },  // `parse` fills in max_hops at the end.
   max_hops: Count? = none,
   station_name: Text? = none,
@@ -28,7 +28,8 @@ type Draft {
 
 pub fn parse(text: Str) -> Layout {
   var draft = Draft {}
-  for index, line in text.trim_prefix("\u{feff}").lines() {
+  plain = text.trim_prefix("\u{feff}").replace("\r\n", "\n").replace("\r", "\n")
+  for index, line in plain.lines() {
     (statement, _) = line.cut('#')
     draft.add(statement.words().list()) catch mistake {
       fail Invalid { line: index + 1, message: mistake.message }
@@ -76,7 +77,7 @@ fn Draft.add(edit self, words: [Str]) {
   match words {
     [] => {}
     ["station", name] => @add_station(name)
-    ["sensor", name, capacity] => @add_sensor(name, capacity, capacity)
+    ["sensor", name, capacity] => @add_sensor(name, capacity, none)
     ["sensor", name, capacity, charge] => @add_sensor(name, capacity, charge)
     ["link", a, b, chance] => @add_link(a, b, chance, chance)
     ["link", a, b, forward, back] => @add_link(a, b, forward, back)
@@ -109,14 +110,20 @@ fn Draft.add_station(edit self, name: Str) {
   @station_name = name
 }
 
-fn Draft.add_sensor(edit self, name: Str, capacity_word: Str, charge_word: Str) {
+fn Draft.add_sensor(edit self, name: Str, capacity_word: Str, charge_word: Str?) {
   capacity = parse_count(capacity_word)
-  charge = parse_number(charge_word, 0, capacity)
+  charge = if charge_word is some(word) { parse_charge(word, capacity) } else { capacity }
   @add_name(name, sensor_id(@sites.size))
   @sites.push(Site { name, battery: Battery.new(capacity, charge) })
 }
 
 fn Draft.add_name(edit self, name: Str, id: NodeId) {
+  if name is "(none)" | "(drained)" {
+    fail Mistake {
+      message: "a node can't be named {name}, which the report uses for something else",
+    }
+  }
+
   if @ids.has(name) {
     fail Mistake { message: "there's already a node named {name}" }
   }
@@ -191,7 +198,7 @@ fn Draft.set(edit self, name: Str, value: Str) {
   if @settings_given.has(name) { fail Mistake { message: "{name} is already set" } }
   @settings_given.add(name)
   match name {
-    "days" => @days = parse_count(value)
+    "days" => @days = parse_number(value, 1, max_days)
     "reading-every" => @policy.reading_every = parse_count(value)
     "beacon-every" => @policy.beacon_every = parse_count(value)
     "margin" => @policy.margin = parse_cost(value)
@@ -210,6 +217,18 @@ fn parse_number(word: Str, low: Int, high: Int) -> Int {
 }
 
 fn parse_count(word: Str) -> Count { parse_number(word, 1, max_number) }
+
+// A leading zero is most likely the end of a capacity that was written with a space, as in 50 000.
+fn parse_charge(word: Str, capacity: Count) -> Charge {
+  digits = word.trim_prefix("+").trim_prefix("-")
+  if digits.size > 1 and digits.starts_with("0") {
+    fail Mistake {
+      message: "expected a charge with no leading zero, not {word} (numbers have no spaces)",
+    }
+  }
+
+  parse_number(word, 0, capacity)
+}
 
 fn parse_percent(word: Str) -> Percent {
   if word.strip_suffix("%")?.to_int() is some(number) and 0 <= number <= 100 { return number }

@@ -62,6 +62,10 @@ test "the defaults are those in README.md" {
   }
 }
 
+test "a capacity may have a leading zero, even if it stands for the charge too" {
+  expect parse("station s\nsensor a 050").sites[0].battery == Battery.new(50, 50)
+}
+
 test "a season on day 1 names the start, once" {
   expect parse("station a\nseason winter 1").seasons == [Season { name: "winter", first_day: 1 }]
   expect parse("station a\nseason winter 1\nseason thaw 1") fails Invalid { line: 3, .. }
