@@ -1190,6 +1190,39 @@ test "a lone carriage return ends a comment" with scenarios {
   })
 }
 
+test "the longest run has its days and its forecast without commas" with scenarios {
+  with_tool(() => {
+    input = "set days 3660;set reading-every 14400;set beacon-every 1440;station s;sensor a 100000;link s a 100%;visit 100 a"
+    expect run_command("--summary", input: input.replace(";", "\n")).stdout == """
+      1 sensor over 3660 days
+      readings                  366
+      delivered                 366
+      queued                      0
+      lost                        0
+      parent switches             1
+      route checks                0
+      battery changes             1
+      data tries per delivery  1.00
+
+      Seasons
+      season  first day  readings  delivered  queued  lost
+      start           1       366        366       0     0
+
+      Battery use, in transmissions
+      sensor   start  added  data  replies  beacons  checks   left  state
+      a       100000    110   366        0     3660       0  96084  96%
+
+      Battery changes
+      day 100 12:00  a: changed, 99890 left, good for 90355 days
+
+      Routes at the end
+      sensor  parent  hops  cost  learned link  true link
+      a       s          1  1.00          1.00       1.00
+
+      """
+  })
+}
+
 test "a reader that goes away ends the tool with 141" with scenarios {
   with_tool(() => {
     process = start_command("storm")
