@@ -1223,6 +1223,21 @@ test "the longest run has its days and its forecast without commas" with scenari
   })
 }
 
+test "no number in a report has commas, however large the forest, the run or the costs"
+    with scenarios {
+  set_time_limit(120s)
+  (size, days, beacon_every) = each((1000, 2, 5), (2, 1000, 720))
+  var input = "set days {days};set beacon-every {beacon_every};set reading-every 1440"
+  input += ";set surcharge 5000;station n0;sensor n1 1000000000 100000000;link n0 n1 100%"
+  for i in 2..=size { input += ";sensor n{i} 1000000000;link n{i - 1} n{i} 100%" }
+  input += ";visit {days} n2"
+  with_tool(() => {
+    stdout = run_command("", input: input.replace(";", "\n")).stdout
+    expect stdout.words().filter(word => word.trim_suffix(",").has(',')).is_empty()
+    expect stdout.contains(" in {size} hops\n") and stdout.contains("good for")
+  })
+}
+
 test "a reader that goes away ends the tool with 141" with scenarios {
   with_tool(() => {
     process = start_command("storm")
