@@ -57,4 +57,5 @@
 - A reading counts toward the season that it was due in. A season that begins after the last day is ignored, and the time before the first one is called "start".
 - A `set`, `sensor` or `station` line is refused below any season that begins after day 1, even one after the last day. The message names the first such season, and comes before any other mistake in that line's words.
 - A `visit` or `round` dated after the last day is checked like any other, so two rounds on such a day are a mistake. It's then ignored.
+- No number in the report has commas.
 - Whole numbers in a layout go up to a billion, except `days`, and the margin and surcharge up to a million. Only a charge is refused for a leading zero, even after a sign. So `sensor a 500 100` is always a capacity and a charge.

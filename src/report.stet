@@ -21,7 +21,7 @@ fn describe_battery(condition: Condition) -> Text {
   match condition {
     :drained(at) => "drained {clock(at)}"
     :charged(left, none) => "{left} left"
-    :charged(left, some(days)) => "{left} left, good for {days.with_noun("day", "days")}"
+    :charged(left, some(days)) => "{left} left, good for {counted(days, "day")}"
   }
 }
 
@@ -99,11 +99,15 @@ pub fn readings<E>(entries: [Entry], plan: Layout, print: fn(Str) fails E) {
 
 fn describe_fate(fate: Fate, plan: Layout) -> Text {
   match fate {
-    :delivered(arrival) =>
-      "delivered {clock(arrival.at)} in {arrival.hops.with_noun("hop", "hops")}"
+    :delivered(arrival) => "delivered {clock(arrival.at)} in {counted(arrival.hops, "hop")}"
     :queued(holder) => "queued at {plan.name(holder)}"
     :lost(by, loss) => "lost {clock(loss.at)} at {plan.name(by)}, {loss.cause.text}"
   }
+}
+
+// Formats a count with its noun. The library's `with_noun` would add commas.
+pub fn counted(count: Int, noun: Str) -> Text {
+  "{count} {noun}{if count == 1 { "" } else { "s" }}"
 }
 
 // Formats a time of the simulation, which begins on day 1 at midnight.

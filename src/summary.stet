@@ -5,7 +5,7 @@ import ./ledger { Entry }
 import ./link { Cost }
 import ./network { Network }
 import ./queue { Cause }
-import ./report { clock }
+import ./report { clock, counted }
 import ./sensor { Sensor }
 
 pub fn text(forest: Network, entries: [Entry]) -> Text {
@@ -32,8 +32,8 @@ fn totals(forest: Network, entries: [Entry]) -> Text {
     rows.push(["data tries per delivery", show(Cost.from_ratio(tries, delivered, :half_up))])
   }
 
-  sensors = forest.sensors.size.with_noun("sensor", "sensors")
-  section("{sensors} over {forest.layout.days.with_noun("day", "days")}", rows, [:left, :right])
+  sensors = counted(forest.sensors.size, "sensor")
+  section("{sensors} over {counted(forest.layout.days, "day")}", rows, [:left, :right])
 }
 
 fn tally(entries: [Entry]) -> [(Str, Int); 4] {
