@@ -2,7 +2,6 @@
 
 ## Open questions about the spec
 - **Does the 30% limit on spare links cover a stand whose own links are weak too?** Here it's kept for good ones, as in the ticket. With 100 sensors behind 18%, spare links add up to 24% if the sensors are joined at 60%, but about 35% at 45%, and 80% at 25%. Each time that the way out comes back, spare links let the whole stand rejoin at once, through whoever is heard first, and pay for refused tries while the backlog clears. Waiting longer for the old parent might cut that, but would slow every real way around.
-- **May a sensor send during a route check, to make room?** Here it may not. The ticket has it send "right away", but doesn't name route checks, and emptying its queue would forward the very packet that began the check, against rule 3. So a reading that's due at a full queue during a check is lost as "queue full" with no try, though the sensor has charge and a parent. As before, a check holds all data, since it's the route that's in doubt. Letting the readings ahead of that packet go would save some new ones, but could send the old ones into a loop.
 
 ## Rules that must always hold
 1. A sensor leaves a working parent only for an improvement greater than the margin.
@@ -27,7 +26,8 @@
 - The nth sensor first reads and beacons n minutes in, wrapped to the period, so that traffic is spread out.
 - A link is unusable until it has worked in both directions. Its estimate follows roughly the last 64 tries, so an idle link's recovery takes a day or two to show.
 - A link is weak once it has seemed to take more than four tries at 20 answers in a row. Its cost then follows all the tries of roughly the last 64 beacon periods, so a small change takes days to show, and about a week if the link was busy and is now idle. It goes back to its last 64 tries when those look good, or are too far from its cost to be chance.
-- Good spare links mustn't drain a stand behind a weak link. Twelve sensors that hear each other at 90%, behind one 20% link, take at most 300,000 transmissions in 30 days and deliver 95% of their readings. A weak link that clears to 100% is taken within two days.
+- With default settings, twelve sensors that hear each other at 90%, behind one link that's 20% in both directions, take at most 300,000 transmissions in 30 days. They deliver 95% of their readings on average over seeds, though one seed can give 92%. That doesn't apply with more frequent readings, more sensors or a lopsided link.
+- With default settings, a 20% link that clears to 100% is taken within two days if it then saves well over the margin, as it does against a route of 3.8 tries. One that saves little more than the margin, as against 2.6 tries, can take four days.
 - A beacon counts as a try when the next one is sent. If the link's latest data try in between went unanswered, an echo doesn't end that run of misses. So, short of a restart, a link that was found dead only comes back by a beacon that's sent afterward.
 - A parent stops working when a run of tries goes unanswered that's ten times the link's learned cost (at least 20 tries, at most 200), or it advertises no route, or its route comes back through the sensor or would have more than `max-hops` hops. A sensor leaves such a parent whatever the margin. A poor link's run is longer than one reading's 30 tries, so when one is cut, up to six readings are lost before it counts as down.
 - Fresh news is a route whose edition is later than any that the sensor had held when its parent last stopped working, for whatever reason. Even the old parent needs it to be taken back. So a sensor can show `(none)` for a beacon period or more beside a neighbor that has a route. A parent that works is kept whatever its edition.
@@ -38,6 +38,7 @@
 - Of equally cheap new parents, a sensor takes the one that it heard first.
 - A sender of equal cost is supposedly cheaper, since every hop costs at least one try. Any sender is cheaper than a sensor that has no route.
 - A packet from a sensor's own parent always starts a route check. Any other sender is judged by the cost in its packet, and not by what it advertised earlier.
+- A sensor doesn't send during a route check, even to make room. So a reading that's due at a full queue during a check is lost as "queue full" with no try.
 - A route check needs no answer. After two minutes the sensor forwards by what it knows, even if the question or the answers were lost.
 - Packets that arrive before a route check's question has been asked share that check, and only the first is listed.
 - A reading gets no fresh tries with a new parent. The 20 that it takes to find one link dead leave 10 for the next, so a sensor that loses two links at once loses a reading too.

@@ -6,7 +6,7 @@ Simulates soil moisture sensors that pass their readings to a station over unrel
     tmp/forest examples/watershed.txt --summary    # just the tables and any battery changes
     tmp/forest examples/watershed.txt --seed 2     # and each switch, route check and reading
 
-With no file, it reads the layout from standard input. It exits with 1 for a mistake in the layout, 2 for a wrong option or a file that can't be read, and 3 if the report couldn't be written. A year of 100 sensors takes about 100 MB, and from 3 seconds if each has four neighbors to 25 if they all hear each other.
+With no file, it reads the layout from standard input. It exits with 1 for a mistake in the layout, 2 for a wrong option or a file that can't be read, and 3 if the report couldn't be written. A year of 100 sensors takes about 100 MB, and from 3 seconds if each has four neighbors to 25 if they all hear each other. A stand of 100 with good links, behind one weak link of 18% or better, has more switches and losses to list, and takes up to 200 MB.
 
 ## The layout
 
@@ -26,7 +26,11 @@ Numbers have no spaces, so write `50000`: a charge with a leading zero, as in `5
 
 Declare a node before you link it, and list the seasons in order. A link stays as it is until a later season sets it again, and `0%` cuts it. `set`, `sensor` and `station` lines apply to the whole run, so they're refused below a season that begins after day 1.
 
-**Links below about 18% go down by chance, and lose many readings.** A link counts as down after at most 200 misses in a row, and one that weak takes most of a day to come back. Twelve sensors whose only way out is a 15% link deliver just over half of their readings.
+**Links below about 18% go down by chance, and lose many readings.** A link counts as down after at most 200 misses in a row, and one that weak takes most of a day to come back. Twelve sensors whose only way out is a 15% link deliver just over half of their readings. **Links near 20%, and lopsided ones, also go down by chance,** since a try needs both directions. `60% 5%` is as weak as 17% each way, and the twelve deliver about three quarters behind it. Behind 20% they deliver nearly all, but about 87% with `reading-every 10`.
+
+**An overloaded relay can shut out its last-declared children.** Sensors take turns in the layout's order, so the earlier ones fill the relay's queue first. A parent that refuses still counts as working, so the later ones stay with it, even beside an idle relay.
+
+**Declare sensors nearest the station first.** Routes then spread outward in the order of the turns. Declared the other way, a long chain takes much longer to find its routes, and can lose readings meanwhile.
 
 | `set` | Default | Meaning |
 |-|-|-|
