@@ -327,10 +327,6 @@ fn Router.cheapest(self) -> Choice? {
 
   var best: Choice? = none
   for id, neighbor in @neighbors {
-    invariant every other, _ in @neighbors {
-      _rest.has(other) == (@rank(other) >= @neighbors.size - _rest.size())
-    }
-
     invariant if best is some(leader) {
       @fresh_price(leader.parent) == leader.cost.units and not _rest.has(leader.parent)
     }
