@@ -1,0 +1,187 @@
+// Whole runs that show parent switches, loops and route checks.
+import server/scenarios
+import /src/main { report_of }
+
+test "the report explains a switch that spares a relay, and the check before it" with scenarios {
+  // a runs low just after its last word to c, so c's next packet has a stale cost.
+  layout = """
+    set days 2
+    station s
+    sensor a 1000 346
+    sensor b 9999
+    sensor c 9999
+    link s a 100%
+    link a c 100%
+    link s b 100%
+    link b c 100%
+    """
+  stdout = report_of(layout)
+  expect stdout.contains("day 2 05:03  a, at cost 11.01, got a packet from c at cost 2.02\n")
+  expect stdout.contains("day 2 05:03  c: a -> b at cost 2.03, down from 12.02\n")
+}
+
+test "the report explains a check that a dearer packet from the parent began" with scenarios {
+  layout = """
+    set days 1
+    set beacon-every 120
+    set reading-every 1
+    station s
+    sensor a 1000 299
+    sensor b 9999
+    sensor c 9999
+    link s a 100%
+    link a b 100%
+    link a c 100%
+    link b c 100%
+    """
+  stdout = report_of(layout)
+  expect stdout.contains(
+    "day 1 02:03  b, at cost 7.88, got a packet from its parent c at cost 8.85\n"
+  )
+}
+
+test "the report explains a switch out of a loop, even one that's too long as well" with scenarios {
+  // When a runs low, b and c each take the other's old cost for a way around it.
+  layout = """
+    set days 1
+    set max-hops {each(3, 9)}
+    station s
+    sensor a 1000 240
+    sensor b 9999
+    sensor c 9999
+    link s a 100%
+    link a b 100%
+    link b c 100%
+    link c a 100%
+    """
+  stdout = report_of(layout)
+  expect stdout.contains("day 1 05:32  c: b -> a at cost 12.16, the route was a loop\n")
+}
+
+test "a route that's only long is reported as having too many hops" with scenarios {
+  layout = """
+    set days 8
+    set reading-every 5760
+    set max-hops 2
+    station s
+    sensor a 1000
+    sensor b 1000
+    sensor c 1000
+    link s a 100%
+    link s b 100%
+    link a b 100%
+    link b c 100%
+    season windfall 5
+    link s b 0%
+    """
+  expect report_of(layout) == """
+    3 sensors over 8 days
+    readings                    6
+    delivered                   6
+    queued                      0
+    lost                        0
+    parent switches             5
+    route checks                0
+    data tries per delivery  4.83
+
+    Seasons
+    season    first day  readings  delivered  queued  lost
+    start             1         3          3       0     0
+    windfall          5         3          3       0     0
+
+    Battery use, in transmissions
+    sensor  start  data  replies  beacons  checks  left  state
+    a        1000     4        2      384       0   610  61%
+    b        1000    23        2      384       0   591  59%
+    c        1000     2        0      384       0   614  61%
+
+    Routes at the end
+    sensor  parent  hops  cost  learned link  true link
+    a       s          1  1.00          1.00       1.00
+    b       a          2  2.00          1.00       1.00
+    c       (none)
+
+    Parent switches
+    day 1 00:31  a: (none) -> s at cost 2.95, found a route
+    day 1 00:32  b: (none) -> s at cost 2.95, found a route
+    day 1 00:33  c: (none) -> b at cost 5.90, found a route
+    day 5 00:02  b: s -> a at cost 2.00, the link went down
+    day 5 00:03  c: b -> (none), the route had too many hops
+
+    Route checks
+    (none)
+
+    Readings
+    day 1 00:01  a: delivered day 1 00:31 in 1 hop
+    day 1 00:02  b: delivered day 1 00:32 in 1 hop
+    day 1 00:03  c: delivered day 1 00:34 in 2 hops
+    day 5 00:01  a: delivered day 5 00:01 in 1 hop
+    day 5 00:02  b: delivered day 5 00:03 in 2 hops
+    day 5 00:03  c: delivered day 5 00:05 in 3 hops
+
+    """
+}
+
+test "sensors that lose the same parent don't take each other" with scenarios {
+  layout = """
+    set days 8
+    set reading-every 5760
+    station s
+    sensor a 1000
+    sensor b 1000
+    sensor c 1000
+    link s a 100%
+    link a b 100%
+    link a c 100%
+    link b c 100%
+    season windfall 5
+    link s a 0%
+    """
+  expect report_of(layout) == """
+    3 sensors over 8 days
+    readings                    6
+    delivered                   3
+    queued                      3
+    lost                        0
+    parent switches             6
+    route checks                1
+    data tries per delivery  8.33
+
+    Seasons
+    season    first day  readings  delivered  queued  lost
+    start             1         3          3       0     0
+    windfall          5         3          0       3     0
+
+    Battery use, in transmissions
+    sensor  start  data  replies  beacons  checks  left  state
+    a        1000    22        3      384       1   590  59%
+    b        1000     2        0      384       1   613  61%
+    c        1000     1        0      384       0   615  61%
+
+    Routes at the end
+    sensor  parent  hops  cost  learned link  true link
+    a       (none)
+    b       (none)
+    c       (none)
+
+    Parent switches
+    day 1 00:31  a: (none) -> s at cost 2.95, found a route
+    day 1 00:32  b: (none) -> a at cost 5.90, found a route
+    day 1 00:33  c: (none) -> a at cost 5.90, found a route
+    day 5 00:01  a: s -> (none), the link went down
+    day 5 00:02  b: a -> (none), the parent lost its route
+    day 5 00:03  c: a -> (none), the parent lost its route
+
+    Route checks
+    day 5 00:02  a, with no route, got a packet from b at cost 2.02
+
+    Readings
+    day 1 00:01  a: delivered day 1 00:31 in 1 hop
+    day 1 00:02  b: delivered day 1 00:33 in 2 hops
+    day 1 00:03  c: delivered day 1 00:34 in 2 hops
+    day 5 00:01  a: queued at a
+    day 5 00:02  b: queued at a
+    day 5 00:03  c: queued at c
+
+    """
+}
