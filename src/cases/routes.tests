@@ -1,6 +1,6 @@
 // Whole runs that show parent switches, loops and route checks.
 import server/scenarios
-import /src/main { report_of }
+import /src/main { report_of, summary_of }
 
 test "the report explains a switch that spares a relay, and the check before it" with scenarios {
   // a runs low just after its last word to c, so c's next packet has a stale cost.
@@ -182,6 +182,60 @@ test "sensors that lose the same parent don't take each other" with scenarios {
     day 5 00:01  a: queued at a
     day 5 00:02  b: queued at a
     day 5 00:03  c: queued at c
+
+    """
+}
+
+test "a stand with spare links sits out an outage, and loses nothing" with scenarios {
+  var layout = "set days 3\nstation s"
+  for i in 1..=10 { layout += "\nsensor n{i} 100000" }
+  layout += "\nlink s n1 100%"
+  for i in 2..=10 {
+    for j in 1..i { layout += "\nlink n{i} n{j} 100%" }
+  }
+
+  layout += "\nseason storm 2\nlink s n1 0%\nseason clear 3\nlink s n1 100%"
+  expect summary_of(layout) == """
+    10 sensors over 3 days
+    readings                  720
+    delivered                 720
+    queued                      0
+    lost                        0
+    parent switches            30
+    route checks                1
+    data tries per delivery  1.97
+
+    Seasons
+    season  first day  readings  delivered  queued  lost
+    start           1       240        240       0     0
+    storm           2       240        240       0     0
+    clear           3       240        240       0     0
+
+    Battery use, in transmissions
+    sensor   start  data  replies  beacons  checks   left  state
+    n1      100000   739      678      144       1  98438  98%
+    n2      100000    72        0      144       1  99783  99%
+    n3      100000    73        0      144       0  99783  99%
+    n4      100000    74        0      144       1  99781  99%
+    n5      100000    75        0      144       1  99780  99%
+    n6      100000    75        0      144       1  99780  99%
+    n7      100000    76        0      144       1  99779  99%
+    n8      100000    77        0      144       1  99778  99%
+    n9      100000    78        0      144       1  99777  99%
+    n10     100000    78        0      144       1  99777  99%
+
+    Routes at the end
+    sensor  parent  hops  cost  learned link  true link
+    n1      s          1  1.00          1.00       1.00
+    n2      n1         2  2.00          1.00       1.00
+    n3      n1         2  2.00          1.00       1.00
+    n4      n1         2  2.00          1.00       1.00
+    n5      n1         2  2.00          1.00       1.00
+    n6      n1         2  2.00          1.00       1.00
+    n7      n1         2  2.00          1.00       1.00
+    n8      n1         2  2.00          1.00       1.00
+    n9      n1         2  2.00          1.00       1.00
+    n10     n1         2  2.00          1.00       1.00
 
     """
 }
