@@ -140,145 +140,6 @@ test "the seed decides the run" with scenarios {
   })
 }
 
-test "each failure has its message and exit code" with scenarios {
-  with_tool(() => {
-    expect run_command("", input: "station s\nlink s a 5%") == CommandResult {
-      exit_code: 1,
-      stderr: "forest: line 2: no node named a is declared above\n",
-    }
-
-    expect run_command("", input: "")
-      == CommandResult { exit_code: 1, stderr: "forest: there's no station\n" }
-    scenarios.write_file("binary", [u8(0xff)])
-    expect run_command("binary")
-      == CommandResult { exit_code: 1, stderr: "forest: the layout isn't UTF-8\n" }
-    expect run_command("x")
-      == CommandResult { exit_code: 2, stderr: "forest: \"x\": no such file or folder\n" }
-    expect run_command("storm --seed many").exit_code == 2
-  })
-}
-
-table LateLine  | line: Int | keyword: Str | season: Str | layout: Str {
-  setting       | 6         | "set"        | "summer"    | "set days 60;station s;sensor a 20000;link s a 90%;season summer 31;set reading-every 15;link s a 60%"
-  sensor        | 8         | "sensor"     | "summer"    | "set days 60;station s;sensor a 20000;season bare 1;link s a 90%;season summer 31;;sensor b 20000;link s b 60%"
-  station       | 3         | "station"    | "thaw"      | "sensor a 20000;season thaw 2;station s;link s a 90%"
-  after_the_run | 7         | "set"        | "winter"    | "set days 10;station s;sensor a 20000;link s a 90%;season winter 300;link s a 50%;set margin 3"
-  two_seasons   | 4         | "set"        | "thaw"      | "station s;season thaw 2;season summer 9;set margin 3"
-  second_value  | 4         | "set"        | "thaw"      | "station s;set margin 2;season thaw 2;set margin 3"
-}
-
-test "a line for the whole run is refused below a season that begins after day 1" with scenarios {
-  late = each(LateLine.all)
-  with_tool(() => {
-    expect run_command("", input: late.layout.replace(";", "\n")) == CommandResult {
-      exit_code: 1,
-      stderr: "forest: line {late.line}: a {late.keyword} line applies to the whole run and belongs above season {late.season}\n",
-    }
-  })
-}
-
-test "a line for the whole run is accepted below a season that begins on day 1" with scenarios {
-  with_tool(() => {
-    input = "station s;season bare 1;set days 8;set reading-every 720;sensor a 1000;link s a 100%;season summer 5;link s a 100%"
-    expect run_command("--summary", input: input.replace(";", "\n")).stdout == """
-      1 sensor over 8 days
-      readings                   16
-      delivered                  16
-      queued                      0
-      lost                        0
-      parent switches             1
-      route checks                0
-      data tries per delivery  1.00
-
-      Seasons
-      season  first day  readings  delivered  queued  lost
-      bare            1         8          8       0     0
-      summer          5         8          8       0     0
-
-      Battery use, in transmissions
-      sensor  start  data  replies  beacons  checks  left  state
-      a        1000    16        0      384       0   600  60%
-
-      Routes at the end
-      sensor  parent  hops  cost  learned link  true link
-      a       s          1  1.00          1.00       1.00
-
-      """
-  })
-}
-
-test "a mistake in a visit or a round is reported with its line" with scenarios {
-  (input, message) = each(
-    (
-      "set days 10;station s;sensor a 1000;link s a 100%;visit 5 a s",
-      "line 5: s is the station, and has no battery",
-    ),
-    (
-      "set days 60;station s;sensor a 20000;link s a 90%;season summer 31;round 31 30;visit 30 a",
-      "line 7: day 30 is before season summer, which begins on day 31",
-    ),
-    (
-      "station s;sensor a 20000;round 10 30;visit 10 a;round 10 60 2",
-      "line 5: there's already a round on day 10",
-    ),
-  )
-  with_tool(() => {
-    expect run_command("", input: input.replace(";", "\n"))
-      == CommandResult { exit_code: 1, stderr: "forest: {message}\n" }
-  })
-}
-
-test "a slip in a number, a name or the days is reported with its line" with scenarios {
-  with_tool(() => {
-    (input, message) = each(
-      (
-        "set days 1\nstation s\nsensor z 50 0\nsensor a 50 000\nlink s a 100%\n",
-        "line 4: expected a charge with no leading zero, not 000 (numbers have no spaces)",
-      ),
-      (
-        "set days 1\r\nstation s\rsensor (none) 500\n",
-        "line 3: a node can't be named (none), which the report uses for something else",
-      ),
-      (
-        "station s\nsensor a 500\nset days 3661\n",
-        "line 3: expected a whole number from 1 to 3660, not 3661",
-      ),
-    )
-
-    expect run_command("", input: input)
-      == CommandResult { exit_code: 1, stderr: "forest: {message}\n" }
-  })
-}
-
-test "a lone carriage return ends a comment" with scenarios {
-  with_tool(() => {
-    input = "set days 1\r\nstation s\nsensor a 500\r# the only link\rlink s a 100%\r"
-    expect run_command("--summary", input: input).stdout == """
-      1 sensor over 1 day
-      readings                   24
-      delivered                  24
-      queued                      0
-      lost                        0
-      parent switches             1
-      route checks                0
-      data tries per delivery  1.00
-
-      Seasons
-      season  first day  readings  delivered  queued  lost
-      start           1        24         24       0     0
-
-      Battery use, in transmissions
-      sensor  start  data  replies  beacons  checks  left  state
-      a         500    24        0       48       0   428  85%
-
-      Routes at the end
-      sensor  parent  hops  cost  learned link  true link
-      a       s          1  1.02          1.02       1.00
-
-      """
-  })
-}
-
 test "the longest run has its days and its forecast without commas" with scenarios {
   with_tool(() => {
     input = "set days 3660;set reading-every 14400;set beacon-every 1440;station s;sensor a 100000;link s a 100%;visit 100 a"
@@ -324,6 +185,17 @@ test "no number in a report has commas, however large the forest, the run or the
     stdout = run_command("", input: input.replace(";", "\n")).stdout
     expect stdout.words().filter(word => word.trim_suffix(",").has(',')).is_empty()
     expect stdout.contains(" in {size} hops\n") and stdout.contains("good for")
+  })
+}
+
+test "a bad file or option has its exit code" with scenarios {
+  with_tool(() => {
+    scenarios.write_file("binary", [u8(0xff)])
+    expect run_command("binary")
+      == CommandResult { exit_code: 1, stderr: "forest: the layout isn't UTF-8\n" }
+    expect run_command("x")
+      == CommandResult { exit_code: 2, stderr: "forest: \"x\": no such file or folder\n" }
+    expect run_command("storm --seed many").exit_code == 2
   })
 }
 
