@@ -1,4 +1,5 @@
-// These tests run the real main on a simulated machine.
+// These tests run the real main on a simulated machine, to try its files, options and exit codes.
+// The files in cases/ run it on the layouts for one topic each, with the helpers here.
 import server/scenarios { CommandResult, run_command, start_command }
 
 // The links are perfect or dead, so the report doesn't depend on the seed.
@@ -82,7 +83,7 @@ const storm_lists = """
 
   """
 
-const lossy = "set days 2\nstation s\nsensor a 9999\nlink s a 50%"
+pub const lossy = "set days 2\nstation s\nsensor a 9999\nlink s a 50%"
 
 fn with_tool(scene: fn()) {
   scenarios.run(main, autostart: false, files: [("storm", storm), ("lossy", lossy)], scene)
@@ -106,85 +107,11 @@ test "the whole report, from a file or from standard input" with scenarios {
   })
 }
 
-test "the tables show a low battery and a learned route, and no season after the last day"
-    with scenarios {
-  with_tool(() => {
-    input = "set days 9\nstation s\nsensor a 5000 1000\nlink s a 100%\nseason late 10"
-    stdout = run_command("--summary", input: input).stdout
-    expect stdout.contains(
-      "a        1000   216        0      432       0   352  7%, nearly drained\n"
-    )
-    expect stdout.ends_with("a       s          1  11.00          1.00       1.00\n")
-    expect not stdout.contains("late")
-  })
-}
-
-test "a forest with no sensors has an empty report" with scenarios {
-  with_tool(() => {
-    expect run_command("", input: "station s").stdout
-      .ends_with("checks\n(none)\n\nReadings\n(none)\n")
-  })
-}
-
-test "the last column of a route is its link's true cost" with scenarios {
-  with_tool(() => {
-    expect run_command("lossy --summary").stdout.ends_with(" 4.00\n")
-  })
-}
-
 test "the seed decides the run" with scenarios {
   with_tool(() => {
     expect run_command("lossy") == run_command("lossy --seed 1")
     expect run_command("lossy --seed 7") == run_command("lossy --seed 7")
     expect run_command("lossy --seed 7").stdout != run_command("lossy --seed 8").stdout
-  })
-}
-
-test "the longest run has its days and its forecast without commas" with scenarios {
-  with_tool(() => {
-    input = "set days 3660;set reading-every 14400;set beacon-every 1440;station s;sensor a 100000;link s a 100%;visit 100 a"
-    expect run_command("--summary", input: input.replace(";", "\n")).stdout == """
-      1 sensor over 3660 days
-      readings                  366
-      delivered                 366
-      queued                      0
-      lost                        0
-      parent switches             1
-      route checks                0
-      battery changes             1
-      data tries per delivery  1.00
-
-      Seasons
-      season  first day  readings  delivered  queued  lost
-      start           1       366        366       0     0
-
-      Battery use, in transmissions
-      sensor   start  added  data  replies  beacons  checks   left  state
-      a       100000    110   366        0     3660       0  96084  96%
-
-      Battery changes
-      day 100 12:00  a: changed, 99890 left, good for 90355 days
-
-      Routes at the end
-      sensor  parent  hops  cost  learned link  true link
-      a       s          1  1.00          1.00       1.00
-
-      """
-  })
-}
-
-test "no number in a report has commas, however large the forest, the run or the costs"
-    with scenarios {
-  set_time_limit(120s)
-  (size, days, beacon_every) = each((1000, 2, 5), (2, 1000, 720))
-  var input = "set days {days};set beacon-every {beacon_every};set reading-every 1440"
-  input += ";set surcharge 5000;station n0;sensor n1 1000000000 100000000;link n0 n1 100%"
-  for i in 2..=size { input += ";sensor n{i} 1000000000;link n{i - 1} n{i} 100%" }
-  input += ";visit {days} n2"
-  with_tool(() => {
-    stdout = run_command("", input: input.replace(";", "\n")).stdout
-    expect stdout.words().filter(word => word.trim_suffix(",").has(',')).is_empty()
-    expect stdout.contains(" in {size} hops\n") and stdout.contains("good for")
   })
 }
 
