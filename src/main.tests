@@ -115,6 +115,53 @@ test "the seed decides the run" with scenarios {
   })
 }
 
+test "a layout in a file, with weak and lopsided links, runs on another seed" with scenarios {
+  layout = """
+    set days 20
+    station lodge
+    sensor fir 200000
+    sensor oak 50000
+    sensor yew 50000
+    link lodge fir 25%
+    link fir oak 90% 70%
+    link fir yew 55%
+    link oak yew 95%
+    season leaf-out 11
+    link lodge fir 20%
+    """
+  with_tool(() => {
+    scenarios.write_file("stand.txt", layout)
+    expect run_command("stand.txt --seed 2 --summary").stdout == """
+      3 sensors over 20 days
+      readings                  1440
+      delivered                 1440
+      queued                       0
+      lost                         0
+      parent switches              9
+      route checks                 1
+      data tries per delivery  17.11
+
+      Seasons
+      season    first day  readings  delivered  queued  lost
+      start             1       720        720       0     0
+      leaf-out         11       720        720       0     0
+
+      Battery use, in transmissions
+      sensor   start   data  replies  beacons  checks    left  state
+      fir     200000  22510     1102      960       1  175427  87%
+      oak      50000   1497      464      960       0   47079  94%
+      yew      50000    625        7      960       1   48407  96%
+
+      Routes at the end
+      sensor  parent  hops   cost  learned link  true link
+      fir     lodge      1  25.21         25.21      25.00
+      oak     fir        2  26.65          1.44       1.59
+      yew     oak        3  27.70          1.05       1.11
+
+      """
+  })
+}
+
 test "a bad file or option has its exit code" with scenarios {
   with_tool(() => {
     scenarios.write_file("binary", [u8(0xff)])

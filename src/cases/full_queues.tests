@@ -378,3 +378,46 @@ test "a sensor that drains before it has taken a reading was already dead" with 
 
     """
 }
+
+test "a route check costs a full queue two readings" with scenarios {
+  layout = """
+    set days 1
+    set reading-every 1
+    set queue 2
+    station s
+    sensor a 100000 22000
+    sensor b 100000
+    sensor c 100000
+    link s a 100%
+    link a b 100%
+    link a c 100%
+    """
+  expect summary_of(layout) == """
+    3 sensors over 1 day
+    readings                 4320
+    delivered                4219
+    queued                      4
+    lost                       97
+      queue full               97
+    parent switches             3
+    route checks                1
+    data tries per delivery  2.00
+
+    Seasons
+    season  first day  readings  delivered  queued  lost
+    start           1      4320       4219       4    97
+
+    Battery use, in transmissions
+    sensor   start  data  replies  beacons  checks   left  state
+    a        22000  4219     4223       48       1  13509  13%, nearly drained
+    b       100000  1414        0       48       1  98537  98%
+    c       100000  2809        0       48       1  97142  97%
+
+    Routes at the end
+    sensor  parent  hops   cost  learned link  true link
+    a       s          1  11.00          1.00       1.00
+    b       a          2  12.00          1.00       1.00
+    c       a          2  12.00          1.00       1.00
+
+    """
+}

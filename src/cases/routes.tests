@@ -40,6 +40,67 @@ test "the report explains a check that a dearer packet from the parent began" wi
   )
 }
 
+test "a nearly drained relay starts a brief loop" with scenarios {
+  layout = """
+    set days 1
+    set reading-every 720
+    station s
+    sensor a 1000 215
+    sensor b 9999
+    sensor c 9999
+    link s a 100%
+    link a b 100%
+    link b c 100%
+    link c a 100%
+    """
+  expect report_of(layout) == """
+    3 sensors over 1 day
+    readings                    6
+    delivered                   6
+    queued                      0
+    lost                        0
+    parent switches             6
+    route checks                0
+    data tries per delivery  1.83
+
+    Seasons
+    season  first day  readings  delivered  queued  lost
+    start           1         6          6       0     0
+
+    Battery use, in transmissions
+    sensor  start  data  replies  beacons  checks  left  state
+    a         215     6        4       48       0   157  15%, nearly drained
+    b        9999     2        0       48       0  9949  99%
+    c        9999     3        1       48       0  9947  99%
+
+    Routes at the end
+    sensor  parent  hops   cost  learned link  true link
+    a       s          1  11.02          1.02       1.00
+    b       c          3  13.06          1.01       1.00
+    c       a          2  12.05          1.03       1.00
+
+    Parent switches
+    day 1 00:31  a: (none) -> s at cost 2.95, found a route
+    day 1 00:32  b: (none) -> a at cost 5.90, found a route
+    day 1 00:33  c: (none) -> a at cost 5.90, found a route
+    day 1 05:01  b: a -> c at cost 3.43, down from 12.32
+    day 1 05:01  c: a -> b at cost 3.53, down from 12.32
+    day 1 05:02  c: b -> a at cost 12.32, the route was a loop
+
+    Route checks
+    (none)
+
+    Readings
+    day 1 00:01  a: delivered day 1 00:31 in 1 hop
+    day 1 00:02  b: delivered day 1 00:33 in 2 hops
+    day 1 00:03  c: delivered day 1 00:34 in 2 hops
+    day 1 12:01  a: delivered day 1 12:01 in 1 hop
+    day 1 12:02  b: delivered day 1 12:03 in 3 hops
+    day 1 12:03  c: delivered day 1 12:04 in 2 hops
+
+    """
+}
+
 test "the report explains a switch out of a loop, even one that's too long as well" with scenarios {
   // When a runs low, b and c each take the other's old cost for a way around it.
   layout = """
@@ -182,6 +243,71 @@ test "sensors that lose the same parent don't take each other" with scenarios {
     day 5 00:01  a: queued at a
     day 5 00:02  b: queued at a
     day 5 00:03  c: queued at c
+
+    """
+}
+
+test "a way around is found on fresh news as late as day 301" with scenarios {
+  layout = """
+    set days 301
+    set reading-every 432000
+    station s
+    sensor a 100000
+    sensor b 100000
+    sensor c 100000
+    link s a 100%
+    link a b 100%
+    link b c 100%
+    link s c 100%
+    season windfall 301
+    link s a 0%
+    """
+  expect report_of(layout) == """
+    3 sensors over 301 days
+    readings                    6
+    delivered                   6
+    queued                      0
+    lost                        0
+    parent switches             7
+    route checks                1
+    data tries per delivery  5.17
+
+    Seasons
+    season    first day  readings  delivered  queued  lost
+    start             1         3          3       0     0
+    windfall        301         3          3       0     0
+
+    Battery use, in transmissions
+    sensor   start  data  replies  beacons  checks   left  state
+    a       100000    23        2    14448       1  85526  85%
+    b       100000     4        2    14448       1  85545  85%
+    c       100000     4        2    14448       0  85546  85%
+
+    Routes at the end
+    sensor  parent  hops  cost  learned link  true link
+    a       b          3  3.00          1.00       1.00
+    b       c          2  2.00          1.00       1.00
+    c       s          1  1.00          1.00       1.00
+
+    Parent switches
+    day 1 00:31  a: (none) -> s at cost 2.95, found a route
+    day 1 00:32  b: (none) -> a at cost 5.90, found a route
+    day 1 00:33  c: (none) -> s at cost 2.95, found a route
+    day 301 00:01  a: s -> (none), the link went down
+    day 301 00:02  b: a -> (none), the parent lost its route
+    day 301 00:03  b: (none) -> c at cost 2.00, found a route
+    day 301 00:32  a: (none) -> b at cost 3.00, found a route
+
+    Route checks
+    day 301 00:02  a, with no route, got a packet from b at cost 2.02
+
+    Readings
+    day 1 00:01  a: delivered day 1 00:31 in 1 hop
+    day 1 00:02  b: delivered day 1 00:33 in 2 hops
+    day 1 00:03  c: delivered day 1 00:33 in 1 hop
+    day 301 00:01  a: delivered day 301 00:33 in 3 hops
+    day 301 00:02  b: delivered day 301 00:33 in 4 hops
+    day 301 00:03  c: delivered day 301 00:03 in 1 hop
 
     """
 }
