@@ -1,13 +1,13 @@
 import ./battery { Battery }
 import ./forests { Forest }
+import ./helpers { layout_of }
 import ./layout { Layout }
-import ./layout_file
 import ./messages { Packet, Parcel }
 import ./policy { Policy }
 import ./routing { Route }
 
 fn fates(lines: Str) -> List<Fate> {
-  entries(network.run(layout_file.parse(lines.replace(";", "\n")), 1)).map(entry => entry.fate)
+  entries(network.run(layout_of(lines), 1)).map(entry => entry.fate)
 }
 
 test "a stranded sensor queues what fits, and loses the rest" {
@@ -23,8 +23,8 @@ test "a drained battery loses what was queued and what was still to come" {
 }
 
 test "a reading that its sender gave up on is still delivered if only the reply was lost" {
-  text = "station s\nsensor a 9999\nset days 3\nset tries 1\nlink a s 100% 60%"
-  forest = network.run(layout_file.parse(text), 1)
+  layout = layout_of("station s; sensor a 9999; set days 3; set tries 1; link a s 100% 60%")
+  forest = network.run(layout, 1)
   expect forest.sensors[0].queue.losses.size > 10
   expect entries(forest).all(entry => entry.fate is :delivered(_))
 }
@@ -41,10 +41,12 @@ test "a reading with two lost copies is listed with the later loss, in either or
 
 test "a copy that outlasts its relay's by a few tries is the last one" {
   // r drains on its first reply, which c can't hear, and c tries four more times.
-  nodes = "station s; sensor c 9999; sensor r 9999 52; link s r 100%; link r c 100%"
-  listed = fates(
-    "set days 2; set tries 5; set reading-every 1440; {nodes}; season storm 2; link c r 100% 0%"
-  )
+  listed = fates("""
+    set days 2; set tries 5; set reading-every 1440
+    station s; sensor c 9999; sensor r 9999 52
+    link s r 100%; link r c 100%
+    season storm 2; link c r 100% 0%
+    """)
   expect listed[2] is :lost(by, loss) and by == NodeId(1) and loss.cause == :out_of_tries
 }
 

@@ -1,5 +1,6 @@
 import random
 import ./forests { Forest }
+import ./helpers { costing, layout_of }
 import ./layout { Link, Season }
 import ./layout_file
 import ./ledger
@@ -12,8 +13,8 @@ const a = NodeId(1)
 const b = NodeId(2)
 const c = NodeId(3)
 
-// Runs a layout whose lines are separated by semicolons, with each of five seeds.
-fn forest(lines: Str) -> Network { run(layout_file.parse(lines.replace(";", "\n")), each(0..5)) }
+// Runs a layout with each of five seeds.
+fn forest(lines: Str) -> Network { run(layout_of(lines), each(0..5)) }
 
 fn Network.sensor(self, id: NodeId) -> read Sensor { @sensors[sensor_index(id)] }
 fn Network.parent_of(self, id: NodeId) -> NodeId? { @sensor(id).router.parent }
@@ -28,10 +29,9 @@ test "on perfect links, each reading takes one try for each hop" {
 }
 
 test "a packet and its reply each get through by their own direction's chance" {
-  var network =
-    Network.new(layout_file.parse("station s\nsensor a 9\nlink a s 80% 50%"), each(0..5))
+  var network = Network.new(layout_of("station s; sensor a 9; link a s 80% 50%"), each(0..5))
   network.run_minute()
-  route = routing.Route { cost: 1, hops: 1, parent: station.id, edition: 1 }
+  route = costing(1)
   var replies = 0
   for taken_at in 0..5000 {
     parcel = messages.Parcel { reading: Reading { origin: a, taken_at }, hops: 0 }
@@ -45,8 +45,7 @@ test "a packet and its reply each get through by their own direction's chance" {
 }
 
 test "a question reaches the station and the sensors in range, and each answers" {
-  var network =
-    Network.new(layout_file.parse("{nodes}; link s a 100%; link a b 100%".replace(";", "\n")), 1)
+  var network = Network.new(layout_of("{nodes}; link s a 100%; link a b 100%"), 1)
   for _ in 0..10 { network.run_minute() }
   network.spread(Broadcast { from: a, route: none, is_question: true })
   expect network.station.broadcast(10) is not none
@@ -55,9 +54,12 @@ test "a question reaches the station and the sensors in range, and each answers"
 }
 
 test "a link changes in the first minute of its season" {
-  network = forest(
-    "station s; sensor a 9999; set days 2; set reading-every 1; link s a 100%; season cut 2; link s a 0%"
-  )
+  network = forest("""
+    station s; sensor a 9999
+    set days 2; set reading-every 1
+    link s a 100%
+    season cut 2; link s a 0%
+    """)
   expect network.station.arrivals.keys().map(reading => reading.taken_at).max()
     == minutes_per_day - 1
 }
@@ -78,16 +80,22 @@ test "a link that works in only one direction is never used" {
 }
 
 test "a sensor goes around the foliage, and comes back when it falls" {
-  summer =
-    "{nodes}; link s a 95%; link a b 95%; link b c 95%; link s c 95%; season summer 6; link s c 30%"
+  summer = """
+    {nodes}
+    link s a 95%; link a b 95%; link b c 95%; link s c 95%
+    season summer 6; link s c 30%
+    """
   expect forest("set days 5; {summer}").parent_of(c) == station.id
   expect forest("set days 10; {summer}").parent_of(c) == b
 }
 
 test "a link that recovers is noticed, though no data uses it" {
-  network = forest(
-    "{nodes}; set days 12; link s a 95%; link a b 95%; link b c 95%; link s c 20%; season fall 6; link s c 100%"
-  )
+  network = forest("""
+    {nodes}
+    set days 12
+    link s a 95%; link a b 95%; link b c 95%; link s c 20%
+    season fall 6; link s c 100%
+    """)
   expect network.parent_of(c) == station.id
 }
 
@@ -104,16 +112,23 @@ test "a poor link that still works is seldom taken for a dead one" {
 
 test "a relay whose link is cut holds its readings, though its last beacon was echoed" {
   // b finds the cut with a's reading, a minute before it counts c's echo from before the cut.
-  network = forest(
-    "{nodes}; set days 2; link s c 100%; link c b 100%; link b a 100%; season cut 2; link c b 0%"
-  )
+  network = forest("""
+    {nodes}
+    set days 2
+    link s c 100%; link c b 100%; link b a 100%
+    season cut 2; link c b 0%
+    """)
   expect network.sensor(b).router.switches.map(switch => switch.reason)
     == [:found_route, :link_down]
   expect network.sensors.all(sensor => sensor.queue.losses == [])
 }
 
 // c's cheapest way is through a, whose battery can't last 20 days of relaying.
-const weak_relay = "station s; sensor a 3500 2000; sensor b 99999; sensor c 99999; set days 20; set low-battery 50%; link s a 100%; link a c 100%"
+const weak_relay = """
+  station s; sensor a 3500 2000; sensor b 99999; sensor c 99999
+  set days 20; set low-battery 50%
+  link s a 100%; link a c 100%
+  """
 
 test "a nearly drained relay is spared, and outlives one that isn't" {
   detour = "{weak_relay}; link s b 70%; link b c 70%"
@@ -145,8 +160,11 @@ test "a nearly drained relay is spared just if the detour beats its surcharge by
 }
 
 // Once a loses the station, each of the three still has another's stale route.
-const cut_off_ring =
-  "{nodes}; link s a 100%; link a b 100%; link b c 100%; link c a 100%; season storm 3; link s a 0%"
+const cut_off_ring = """
+  {nodes}
+  link s a 100%; link a b 100%; link b c 100%; link c a 100%
+  season storm 3; link s a 0%
+  """
 
 test "data exposes a lost route, and the sensors give it up without losing a reading" {
   network = forest("set days 3; set queue 99; set beacon-every 120; {cut_off_ring}")
@@ -203,7 +221,7 @@ test "a band that's cut off while in a loop ends it, and later brings every read
   _ = network.count_looping_minutes(1)
 
   // A lost route doesn't start a loop, so three sensors are given old news of a cheap one.
-  route = routing.Route { cost: 1, hops: 1, parent: station.id, edition: 48 }
+  route = costing(1, edition: 48)
   for (index, next) in [(1, 2), (2, 3), (3, 1)] {
     network.sensors[index].hear(Broadcast { from: sensor_id(next), route }, network.now)
   }
@@ -407,8 +425,14 @@ test "a stand behind a weak link doesn't waste its batteries" {
 test "a weak link that clears is taken within two days, whether or not it has carried data" {
   // If a is out of reach until day 10, b has to use the weak link until then.
   early = each(60, 0)
-  text = "set days 12;station s;sensor a 99999;sensor b 99999;link s a 100%;link a b {early}%;link s b 20%;season thinned 10;link a b 60%;season bare 11;link s b 100%"
-  network = run(layout_file.parse(text.replace(";", "\n")), each(1..=5))
+  layout = layout_of("""
+    set days 12
+    station s; sensor a 99999; sensor b 99999
+    link s a 100%; link a b {early}%; link s b 20%
+    season thinned 10; link a b 60%
+    season bare 11; link s b 100%
+    """)
+  network = run(layout, each(1..=5))
   expect network.sensor(b).router.switches.any(switch => switch.to?.parent == a)
   expect network.parent_of(b) == station.id
 }
@@ -513,9 +537,13 @@ test "of two copies that are lost in one minute, the one that's listed is the on
   // The relay has charge for this many replies, after any beacon, and the sender can't hear them.
   charge = replies + if relay == a { 1 } else { 0 }
   sites = ["sensor sender 99", "sensor relay {charge}"]
-  text = "set reading-every 1;set tries {tries};station s;{sites[Int(sender) - 1]};{sites[Int(relay) - 1]};link sender relay 100% 0%"
-  var network = Network.new(layout_file.parse(text.replace(";", "\n")), 1)
-  route = routing.Route { cost: 1, hops: 1, parent: station.id, edition: 1 }
+  layout = layout_of("""
+    set reading-every 1; set tries {tries}
+    station s; {sites[Int(sender) - 1]}; {sites[Int(relay) - 1]}
+    link sender relay 100% 0%
+    """)
+  var network = Network.new(layout, 1)
+  route = costing(1)
   network.sensors[sensor_index(sender)].hear(Broadcast { from: relay, route, beacon: [sender] }, 0)
 
   // At its first beacon, the sender finds that route, and tries two or three readings in a row.
@@ -571,8 +599,12 @@ test "in any forest, charge rises only at a listed change, and a dead sensor tak
 }
 
 test "a sensor in a route check doesn't forward the packet to make room" {
-  text = "station s; sensor a 9999; sensor b 9999; set reading-every 1; set queue 1; link s a 100%"
-  var network = Network.new(layout_file.parse(text.replace(";", "\n")), 1)
+  layout = layout_of("""
+    station s; sensor a 9999; sensor b 9999
+    set reading-every 1; set queue 1
+    link s a 100%
+    """)
+  var network = Network.new(layout, 1)
   while network.now < 100 { network.run_minute() }
   suspect = Reading { origin: b, taken_at: 99 }
   route = routing.Route { cost: 0.5, hops: 2, parent: a, edition: 1 }

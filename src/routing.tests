@@ -1,10 +1,8 @@
+import ./helpers { costing }
+
 const me = NodeId(1)
 const alder = NodeId(2)
 const birch = NodeId(3)
-
-fn costing(cost: Cost, edition: Edition = 1) -> Route {
-  Route { cost, hops: 1, parent: NodeId(0), edition }
-}
 
 // Has perfect links to both neighbors, and alder as its parent at a cost of 6.
 fn settled_router() -> Router {

@@ -1,14 +1,10 @@
+import ./helpers { costing }
 import ./link { Cost }
 
 const me = NodeId(1)
 const parent = NodeId(2)
 const child = NodeId(3)
 const defaults = Policy { max_hops: 9, beacon_every: 30, queue_size: 2, max_tries: 3 }
-
-fn costing(cost: Cost, edition: routing.Edition = 1) -> Route {
-  Route { cost, hops: 1, parent: NodeId(0), edition }
-}
-
 const accepted = Reply { route: costing(2), is_accepted: true }
 
 fn from_child(taken_at: Minute, hops: Size = 0, cost: Cost = 4) -> Packet {
