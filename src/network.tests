@@ -1,4 +1,3 @@
-import random
 import ./forests { Forest }
 import ./helpers { costing, layout_of }
 import ./layout { Link, Season }
@@ -99,6 +98,21 @@ test "a link that recovers is noticed, though no data uses it" {
   expect network.parent_of(c) == station.id
 }
 
+test "a weak link that clears is taken within two days, whether or not it has carried data" {
+  // If a is out of reach until day 10, b has to use the weak link until then.
+  early = each(60, 0)
+  layout = layout_of("""
+    set days 12
+    station s; sensor a 99999; sensor b 99999
+    link s a 100%; link a b {early}%; link s b 20%
+    season thinned 10; link a b 60%
+    season bare 11; link s b 100%
+    """)
+  network = run(layout, each(1..=5))
+  expect network.sensor(b).router.switches.any(switch => switch.to?.parent == a)
+  expect network.parent_of(b) == station.id
+}
+
 test "the margin stops a sensor from flapping between equal parents" {
   diamond = "{nodes}; link s a 90%; link s b 90%; link a c 80%; link b c 80%"
   expect forest("{diamond}; set margin 0").sensor(c).router.switches.size > 20
@@ -178,11 +192,11 @@ test "readings that were held through an outage all come home" {
 }
 
 // Follows the parents from this node, and returns the node that has none, or none if they loop.
-fn Network.end_of_route(self, start: NodeId) -> NodeId? {
+pub fn end_of_route(network: Network, start: NodeId) -> NodeId? {
   var id = start
-  for _ in 0..=@sensors.size {
+  for _ in 0..=network.sensors.size {
     if id == station.id { return id }
-    id = @parent_of(id) else return id
+    id = network.parent_of(id) else return id
   }
 
   none
@@ -193,7 +207,7 @@ fn Network.count_looping_minutes(edit self, last_day: Int) -> Int {
   var minutes = 0
   while @now < last_day * minutes_per_day {
     @run_minute()
-    if @sensors.any(sensor => @end_of_route(sensor.router.id) is none) { minutes += 1 }
+    if @sensors.any(sensor => end_of_route(self, sensor.router.id) is none) { minutes += 1 }
   }
 
   minutes
@@ -230,7 +244,7 @@ test "a band that's cut off while in a loop ends it, and later brings every read
   expect network.sensors.all(sensor => sensor.router.parent is none)
 
   _ = network.count_looping_minutes(3)
-  expect network.sensors.all(sensor => network.end_of_route(sensor.router.id) == station.id)
+  expect network.sensors.all(sensor => end_of_route(network, sensor.router.id) == station.id)
   expect network.station.arrivals.count((reading, _) => reading.taken_at < 2 * minutes_per_day)
     == size * 48
 }
@@ -282,7 +296,7 @@ test "in any forest that calms down, each route leads home, and a cut-off sensor
   for sensor in network.sensors {
     id = sensor.router.id
     if sensor.battery.is_drained() { continue }
-    expect network.end_of_route(id) == if joined.has(id) { station.id } else { id }
+    expect end_of_route(network, id) == if joined.has(id) { station.id } else { id }
   }
 }
 
@@ -358,175 +372,6 @@ test "in any forest, the reported switches join up and respect the margin" (samp
 
     expect parent == sensor.router.parent
   }
-}
-
-// Puts the station and 24 sensors on a grid, with links of random quality to the eight around each.
-fn random_grid(seed: Int) -> Text {
-  var rng = random.new(seed), text = "set days 10;station n0"
-  for i in 1..25 { text += ";sensor n{i} 9999999" }
-  for i in 0..25 {
-    for j in 0..i {
-      if (i / 5 - j / 5).abs() <= 1 and (i % 5 - j % 5).abs() <= 1 {
-        text += ";link n{i} n{j} {rng.between(30, 100)}% {rng.between(30, 100)}%"
-      }
-    }
-  }
-
-  text
-}
-
-// Returns each node's least true cost, as someone who knew every link would find it.
-fn least_costs(plan: Layout) -> List<F64> {
-  var costs = List.filled(plan.sites.size + 1, F64.infinity())
-  costs[0] = 0.0
-  for _ in plan.sites {
-    for link in plan.seasons[0].links {
-      tries = 10_000.0 / F64(link.forward * link.back)
-      (i, j) = (Int(link.a), Int(link.b))
-      costs[i] = min(costs[i], costs[j] + tries)
-      costs[j] = min(costs[j], costs[i] + tries)
-    }
-  }
-
-  costs
-}
-
-test "readings take within 20% of the fewest tries that full knowledge allows" {
-  network = forest(random_grid(each(0..4)))
-  fewest = least_costs(network.layout).sum() * 240.0
-  tries = F64(network.sensors.sum(sensor => sensor.battery.spent_on(:data_try)))
-  expect network.station.arrivals.size > 24 * 239
-  expect 0.95 * fewest < tries < 1.2 * fewest
-}
-
-fn Network.transmissions(self) -> Int {
-  @sensors.sum(sensor => sensor.battery.initial - sensor.battery.left)
-}
-
-test "a stand behind a weak link doesn't waste its batteries" {
-  set_time_limit(120s)
-  var text = "set days 30\nstation s\n"
-  for i in 1..=12 { text += "sensor n{i} 100000000\n" }
-  text += "link s n1 20%\n"
-  for i in 2..=12 {
-    for j in 1..i { text += "link n{i} n{j} 90%\n" }
-  }
-
-  var delivered = 0
-  for seed in 1..=5 {
-    network = run(layout_file.parse(text), seed)
-    expect network.transmissions() <= 300_000
-    delivered += network.station.arrivals.size
-  }
-
-  expect 100 * delivered >= 95 * (5 * 12 * 30 * 24)
-}
-
-test "a weak link that clears is taken within two days, whether or not it has carried data" {
-  // If a is out of reach until day 10, b has to use the weak link until then.
-  early = each(60, 0)
-  layout = layout_of("""
-    set days 12
-    station s; sensor a 99999; sensor b 99999
-    link s a 100%; link a b {early}%; link s b 20%
-    season thinned 10; link a b 60%
-    season bare 11; link s b 100%
-    """)
-  network = run(layout, each(1..=5))
-  expect network.sensor(b).router.switches.any(switch => switch.to?.parent == a)
-  expect network.parent_of(b) == station.id
-}
-
-// Draws a stand whose links are good, behind one to three weak links to the station. Each sensor
-// reaches the one before it, and most of the others.
-fn random_stand(seed: Int) -> Layout {
-  var rng = random.new(seed), text = "set days 10\nstation n0\n"
-  size = rng.between(8, 30)
-  for i in 1..=size {
-    text += "sensor n{i} 100000000\n"
-    for j in 1..i {
-      if j == i - 1 or rng.below(4) > 0 {
-        text += "link n{i} n{j} {rng.between(70, 100)}% {rng.between(70, 100)}%\n"
-      }
-    }
-  }
-
-  for i in 1..=1 + seed % 3 {
-    text += "link n0 n{i} {rng.between(18, 35)}% {rng.between(18, 35)}%\n"
-  }
-
-  layout_file.parse(text)
-}
-
-// Keeps only the links that are on some sensor's best route.
-fn without_spare_links(plan: Layout) -> Layout {
-  costs = least_costs(plan)
-  links = plan.seasons[0].links.filter(link => {
-    tries = 10_000.0 / F64(link.forward * link.back)
-    (from, to) = (costs[Int(link.a)], costs[Int(link.b)])
-    from + tries == to or to + tries == from
-  })
-
-  Layout { ..plan, seasons: [Season { ..plan.seasons[0], links }] }
-}
-
-test "in stands behind weak links, spare links add under 30% to the cost of a delivery" {
-  set_time_limit(120s)
-  seed = each(0..24)
-  plan = random_stand(seed)
-  (whole, bare) = (run(plan, seed), run(without_spare_links(plan), seed))
-  expect 100 * whole.transmissions() * bare.station.arrivals.size
-    < 130 * bare.transmissions() * whole.station.arrivals.size
-  expect 100 * whole.station.arrivals.size >= 90 * bare.station.arrivals.size
-}
-
-// Draws the sensors and the good links of a stand that has no way out yet. Each sensor reaches the
-// one before it, and half of the others within a reach that may be short or span the whole stand.
-fn inner_stand(size: Int, seed: Int) -> Text {
-  var rng = random.new(seed), text = "station n0\n"
-  reach = if seed % 2 == 0 { size } else { rng.between(5, 12) }
-  for i in 1..=size {
-    text += "sensor n{i} 100000000\n"
-    for j in max(i - reach, 1)..i {
-      if j == i - 1 or rng.below(2) == 0 {
-        text += "link n{i} n{j} {rng.between(80, 100)}% {rng.between(80, 100)}%\n"
-      }
-    }
-  }
-
-  text
-}
-
-fn Network.losses(self) -> Int { @sensors.sum(sensor => sensor.queue.losses.size) }
-
-test "in stands of any shape, a day's outage loses at most one reading for ten sensors" {
-  set_time_limit(120s)
-  (size, seed) = (each(20, 50, 100), each(0..6))
-
-  // The way out is cut in both directions, or in just one.
-  cut = ["0%", "0% 100%", "100% 0%"][seed % 3]
-  outage = "link n0 n1 100%\nseason storm 2\nlink n0 n1 {cut}\nseason clear 3\nlink n0 n1 100%"
-  network = run(layout_file.parse("set days 4\n{inner_stand(size, seed)}{outage}"), seed)
-  expect 10 * network.losses() <= size
-}
-
-test "in stands of any shape, every sensor finds the way around, however far off and dear it is" {
-  set_time_limit(120s)
-  (size, seed) = (each(5, 20, 50), each(0..6))
-  ways_out = "link n0 n1 100%\nlink n0 n{size} 50%\nseason storm 3\nlink n0 n1 0%"
-  network = run(layout_file.parse("set days 4\n{inner_stand(size, seed)}{ways_out}"), seed)
-  expect network.sensors.all(sensor => network.end_of_route(sensor.router.id) == station.id)
-  expect 10 * network.losses() <= size
-}
-
-test "in large stands behind one link of 18% or better, spare links add under 30% to a delivery" {
-  set_time_limit(120s)
-  (size, seed) = each((100, 0), (60, 1))
-  way_out = "link n0 n1 {each(18, 20, 30, 45, 60)}%"
-  plan = layout_file.parse("set days 10\n{inner_stand(size, seed)}{way_out}")
-  (whole, bare) = (run(plan, seed), run(without_spare_links(plan), seed))
-  expect 100 * whole.transmissions() * bare.station.arrivals.size
-    < 130 * bare.transmissions() * whole.station.arrivals.size
 }
 
 test "of two copies that are lost in one minute, the one that's listed is the one that went last" {
