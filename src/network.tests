@@ -1,3 +1,5 @@
+// Small forests, by topic. A helper that only one topic uses is under its heading. Large forests
+// are in stands.tests.
 import ./forests { Forest }
 import ./helpers { costing, layout_of }
 import ./layout { Link, Season }
@@ -17,6 +19,19 @@ fn forest(lines: Str) -> Network { run(layout_of(lines), each(0..5)) }
 
 fn Network.sensor(self, id: NodeId) -> read Sensor { @sensors[sensor_index(id)] }
 fn Network.parent_of(self, id: NodeId) -> NodeId? { @sensor(id).router.parent }
+
+// Follows the parents from this node, and returns the node that has none, or none if they loop.
+pub fn end_of_route(network: Network, start: NodeId) -> NodeId? {
+  var id = start
+  for _ in 0..=network.sensors.size {
+    if id == station.id { return id }
+    id = network.parent_of(id) else return id
+  }
+
+  none
+}
+
+// ---- Carrying messages ----
 
 test "on perfect links, each reading takes one try for each hop" {
   network = forest("{nodes}; set days 2; link s a 100%; link a b 100%; link b c 100%")
@@ -62,6 +77,8 @@ test "a link changes in the first minute of its season" {
   expect network.station.arrivals.keys().map(reading => reading.taken_at).max()
     == minutes_per_day - 1
 }
+
+// ---- Learning links and choosing parents ----
 
 test "three good hops beat one bad one" {
   network = forest("{nodes}; set days 5; link s a 95%; link a b 95%; link b c 95%; link s c 30%")
@@ -119,6 +136,24 @@ test "the margin stops a sensor from flapping between equal parents" {
   expect forest(diamond).sensor(c).router.switches.size <= 2
 }
 
+test "in any forest, the reported switches join up and respect the margin" (sample: Forest) {
+  network = run(sample.layout(has_crew: each(false, true)), sample.seed)
+  for sensor in network.sensors {
+    var parent: NodeId? = none
+    for switch in sensor.router.switches {
+      expect switch.from == parent and switch.to?.parent != parent
+      parent = switch.to?.parent
+      if switch.reason is :cheaper(was) {
+        expect switch.to is some(choice) and was - choice.cost > network.layout.policy.margin
+      }
+    }
+
+    expect parent == sensor.router.parent
+  }
+}
+
+// ---- Links that go down ----
+
 test "a poor link that still works is seldom taken for a dead one" {
   network = forest("{nodes}; set days 30; link s a 45% 35%")
   expect network.sensor(a).router.switches.count(switch => switch.reason is :link_down) <= 2
@@ -136,6 +171,47 @@ test "a relay whose link is cut holds its readings, though its last beacon was e
     == [:found_route, :link_down]
   expect network.sensors.all(sensor => sensor.queue.losses == [])
 }
+
+// Says whether a transmission could get from one node to another, as things stand.
+fn Network.is_open(self, from: NodeId, to: NodeId) -> Bool {
+  var chance = 0
+  for season in @layout.seasons[..@seasons_begun] {
+    for link in season.links {
+      if (link.a, link.b) == (from, to) { chance = link.forward }
+      if (link.b, link.a) == (from, to) { chance = link.back }
+    }
+  }
+
+  chance > 0 and (from == station.id or not @sensor(from).battery.is_drained())
+}
+
+test "in any forest, a parent that was found dead isn't taken back until it works again" (
+  sample: Forest,
+) {
+  var network = Network.new(sample.layout(), sample.seed)
+
+  // Each link that was found dead, and whether a beacon could have gone out on it since. It works
+  // again once an echo could come back, even if a new season has closed the way out by then.
+  var found_dead = Map<(NodeId, NodeId), Bool>()
+  while network.now < network.layout.end() {
+    logged = network.sensors.map(sensor => sensor.router.switches.size)
+    network.run_minute()
+    for index, sensor in network.sensors {
+      id = sensor.router.id
+      for switch in sensor.router.switches[logged[index]..] {
+        if switch.to is some(choice) { expect not found_dead.has((id, choice.parent)) }
+        if switch.reason is :link_down and switch.from is some(left) {
+          found_dead[(id, left)] = false
+        }
+      }
+    }
+
+    for (from, to), edit is_out in found_dead { is_out = is_out or network.is_open(from, to) }
+    found_dead.retain(((from, to), is_out) => not (is_out and network.is_open(to, from)))
+  }
+}
+
+// ---- Sparing nearly drained relays ----
 
 // c's cheapest way is through a, whose battery can't last 20 days of relaying.
 const weak_relay = """
@@ -173,6 +249,8 @@ test "a nearly drained relay is spared just if the detour beats its surcharge by
   expect network.parent_of(c) == if is_spared { b } else { a }
 }
 
+// ---- Outages and loops ----
+
 // Once a loses the station, each of the three still has another's stale route.
 const cut_off_ring = """
   {nodes}
@@ -189,17 +267,6 @@ test "data exposes a lost route, and the sensors give it up without losing a rea
 test "readings that were held through an outage all come home" {
   network = forest("set days 5; set queue 99; {cut_off_ring}; season calm 4; link s a 100%")
   expect network.station.arrivals.size == 3 * 5 * 24
-}
-
-// Follows the parents from this node, and returns the node that has none, or none if they loop.
-pub fn end_of_route(network: Network, start: NodeId) -> NodeId? {
-  var id = start
-  for _ in 0..=network.sensors.size {
-    if id == station.id { return id }
-    id = network.parent_of(id) else return id
-  }
-
-  none
 }
 
 // Runs to the end of this day, and returns for how many minutes there was a loop of parents.
@@ -251,9 +318,9 @@ test "a band that's cut off while in a loop ends it, and later brings every read
 
 // Adds two days in which each direction of a link always works, unless it was blocked. Beacons come
 // often enough that weak batteries are gone by then, and that a dead link runs out of patience.
-fn with_calm_ending(plan: Layout) -> Layout {
+fn with_calm_ending(layout: Layout) -> Layout {
   var latest = Map<(NodeId, NodeId), Link>()
-  for season in plan.seasons {
+  for season in layout.seasons {
     for link in season.links { latest[(link.a, link.b)] = link }
   }
 
@@ -264,10 +331,10 @@ fn with_calm_ending(plan: Layout) -> Layout {
   })
 
   Layout {
-    ..plan,
-    days: plan.days + 2,
-    policy: Policy { ..plan.policy, beacon_every: 10 },
-    seasons: plan.seasons + [Season { name: "calm", first_day: plan.days + 1, links }],
+    ..layout,
+    days: layout.days + 2,
+    policy: Policy { ..layout.policy, beacon_every: 10 },
+    seasons: layout.seasons + [Season { name: "calm", first_day: layout.days + 1, links }],
   }
 }
 
@@ -300,6 +367,8 @@ test "in any forest that calms down, each route leads home, and a cut-off sensor
   }
 }
 
+// ---- Route checks and making room ----
+
 test "in any forest, no data leaves a sensor for two minutes after a check begins" (
   sample: Forest,
 ) {
@@ -319,60 +388,65 @@ test "in any forest, no data leaves a sensor for two minutes after a check begin
   }
 }
 
-// Says whether a transmission could get from one node to another, as things stand.
-fn Network.is_open(self, from: NodeId, to: NodeId) -> Bool {
-  var chance = 0
-  for season in @layout.seasons[..@seasons_begun] {
-    for link in season.links {
-      if (link.a, link.b) == (from, to) { chance = link.forward }
-      if (link.b, link.a) == (from, to) { chance = link.back }
-    }
-  }
+test "a sensor in a route check doesn't forward the packet to make room" {
+  layout = layout_of("""
+    station s; sensor a 9999; sensor b 9999
+    set reading-every 1; set queue 1
+    link s a 100%
+    """)
+  var network = Network.new(layout, 1)
+  while network.now < 100 { network.run_minute() }
+  suspect = Reading { origin: b, taken_at: 99 }
+  route = routing.Route { cost: 0.5, hops: 2, parent: a, edition: 1 }
+  packet = Packet { from: b, to: a, route, parcel: messages.Parcel { reading: suspect, hops: 0 } }
+  expect network.sensors[0].receive(packet, 99)?.is_accepted == true
+  logged = network.sensor(a).queue.losses.size
+  while network.now < 105 { network.run_minute() }
 
-  chance > 0 and (from == station.id or not @sensor(from).battery.is_drained())
+  expect network.sensor(a).queue.losses[logged..].map(loss => (loss.at, loss.cause))
+    == [(100, :queue_full), (101, :queue_full)]
+  expect network.station.arrivals.get(suspect)?.at == 102
+  expect network.station.arrivals.get(Reading { origin: a, taken_at: 102 })?.at == 102
 }
 
-test "in any forest, a parent that was found dead isn't taken back until it works again" (
+// Says whether a route check held the sensor's data at its turn in this minute. One that a later
+// node's packet began has its question a minute later.
+fn was_checking(sensor: Sensor, now: Minute) -> Bool {
+  sensor.checks.last_items(4).any(check => {
+    asked_at = if check.sender < sensor.router.id { check.at } else { check.at + 1 }
+    asked_at <= now < asked_at + 2
+  })
+}
+
+test "in any crowded forest, a sensor tries to make room, unless it's checking its route" (
   sample: Forest,
 ) {
-  var network = Network.new(sample.layout(), sample.seed)
-
-  // Each link that was found dead, and whether a beacon could have gone out on it since. It works
-  // again once an echo could come back, even if a new season has closed the way out by then.
-  var found_dead = Map<(NodeId, NodeId), Bool>()
+  layout = sample.layout(has_crew: true)
+  policy = Policy { ..layout.policy, reading_every: 3, queue_size: each(1, 3) }
+  var network = Network.new(Layout { ..layout, policy }, sample.seed)
   while network.now < network.layout.end() {
-    logged = network.sensors.map(sensor => sensor.router.switches.size)
+    now = network.now
+    tries = network.sensors.map(sensor => sensor.battery.spent_on(:data_try))
     network.run_minute()
     for index, sensor in network.sensors {
-      id = sensor.router.id
-      for switch in sensor.router.switches[logged[index]..] {
-        if switch.to is some(choice) { expect not found_dead.has((id, choice.parent)) }
-        if switch.reason is :link_down and switch.from is some(left) {
-          found_dead[(id, left)] = false
-        }
+      has_tried = sensor.battery.spent_on(:data_try) > tries[index]
+      expect sensor.queue.parcels.size <= policy.queue_size
+      if was_checking(sensor, now) {
+        expect not has_tried
+      } else if sensor.queue.losses.last() is some(loss)
+          and loss.at == now
+          and loss.cause is :queue_full {
+        // A later node's turn may have given it a parent.
+        expect has_tried
+          or sensor.router.parent is none
+          or sensor.router.switches.last_items(5)
+            .any(switch => switch.at == now and switch.from is none)
       }
     }
-
-    for (from, to), edit is_out in found_dead { is_out = is_out or network.is_open(from, to) }
-    found_dead.retain(((from, to), is_out) => not (is_out and network.is_open(to, from)))
   }
 }
 
-test "in any forest, the reported switches join up and respect the margin" (sample: Forest) {
-  network = run(sample.layout(has_crew: each(false, true)), sample.seed)
-  for sensor in network.sensors {
-    var parent: NodeId? = none
-    for switch in sensor.router.switches {
-      expect switch.from == parent and switch.to?.parent != parent
-      parent = switch.to?.parent
-      if switch.reason is :cheaper(was) {
-        expect switch.to is some(choice) and was - choice.cost > network.layout.policy.margin
-      }
-    }
-
-    expect parent == sensor.router.parent
-  }
-}
+// ---- The order of losses ----
 
 test "of two copies that are lost in one minute, the one that's listed is the one that went last" {
   (sender, relay) = each((a, b), (b, a))
@@ -399,6 +473,8 @@ test "of two copies that are lost in one minute, the one that's listed is the on
     and (by, loss.cause)
       == if replies > tries { (relay, :battery_drained) } else { (sender, :out_of_tries) }
 }
+
+// ---- The crew ----
 
 test "the crew comes before any node's turn" {
   // a's readings are due at 00:01, 12:00 and 23:59.
@@ -438,64 +514,6 @@ test "in any forest, charge rises only at a listed change, and a dead sensor tak
         } else {
           expect charge > 0
         }
-      }
-    }
-  }
-}
-
-test "a sensor in a route check doesn't forward the packet to make room" {
-  layout = layout_of("""
-    station s; sensor a 9999; sensor b 9999
-    set reading-every 1; set queue 1
-    link s a 100%
-    """)
-  var network = Network.new(layout, 1)
-  while network.now < 100 { network.run_minute() }
-  suspect = Reading { origin: b, taken_at: 99 }
-  route = routing.Route { cost: 0.5, hops: 2, parent: a, edition: 1 }
-  packet = Packet { from: b, to: a, route, parcel: messages.Parcel { reading: suspect, hops: 0 } }
-  expect network.sensors[0].receive(packet, 99)?.is_accepted == true
-  logged = network.sensor(a).queue.losses.size
-  while network.now < 105 { network.run_minute() }
-
-  expect network.sensor(a).queue.losses[logged..].map(loss => (loss.at, loss.cause))
-    == [(100, :queue_full), (101, :queue_full)]
-  expect network.station.arrivals.get(suspect)?.at == 102
-  expect network.station.arrivals.get(Reading { origin: a, taken_at: 102 })?.at == 102
-}
-
-// Says whether a route check held the sensor's data at its turn in this minute. One that a later
-// node's packet began has its question a minute later.
-fn was_checking(sensor: Sensor, now: Minute) -> Bool {
-  sensor.checks.last_items(4).any(check => {
-    asked_at = if check.sender < sensor.router.id { check.at } else { check.at + 1 }
-    asked_at <= now < asked_at + 2
-  })
-}
-
-test "in any crowded forest, a sensor tries to make room, unless it's checking its route" (
-  sample: Forest,
-) {
-  plan = sample.layout(has_crew: true)
-  policy = Policy { ..plan.policy, reading_every: 3, queue_size: each(1, 3) }
-  var network = Network.new(Layout { ..plan, policy }, sample.seed)
-  while network.now < network.layout.end() {
-    now = network.now
-    tries = network.sensors.map(sensor => sensor.battery.spent_on(:data_try))
-    network.run_minute()
-    for index, sensor in network.sensors {
-      has_tried = sensor.battery.spent_on(:data_try) > tries[index]
-      expect sensor.queue.parcels.size <= policy.queue_size
-      if was_checking(sensor, now) {
-        expect not has_tried
-      } else if sensor.queue.losses.last() is some(loss)
-          and loss.at == now
-          and loss.cause is :queue_full {
-        // A later node's turn may have given it a parent.
-        expect has_tried
-          or sensor.router.parent is none
-          or sensor.router.switches.last_items(5)
-            .any(switch => switch.at == now and switch.from is none)
       }
     }
   }
