@@ -45,7 +45,7 @@ pub fn Battery.days_left(self, now: Minute) -> Days? {
   used = charge - @left
   if used == 0 { return none }
   @left.mul_div(now - since, used * minutes_per_day, :floor)
-    else panic("a billion days for each of a billion units of charge fit in an Int")
+    else panic("a whole run's days for each of a billion units of charge fit in an Int")
 }
 
 // Says that this is `before` less one unit of charge, which is booked to this use and no other.
@@ -116,9 +116,10 @@ test "a forecast is rounded down, and goes by the minutes since the last change"
   expect battery.days_left(3600) == 10
 }
 
-test "the largest battery has a forecast on the last day of the longest run" {
+test "the largest battery has a forecast on the last day of the longest run, and far beyond it" {
   var battery = Battery.new(max_number, max_number)
   battery.spend(:beacon)
+  expect battery.days_left(3660 * minutes_per_day - 720) == 3_659_499_996_340
   expect battery.days_left(max_number * minutes_per_day - 720) == 999_999_998_500_000_000
 }
 

@@ -61,7 +61,7 @@ pub fn plan(trip: Trip, batteries: [Condition], now: Minute) -> List<Job> {
       }
     }
 
-    if is_changed[index] or is_due(trip, index, found) {
+    if is_changed[index] or is_due_for_spare(trip, index, found) {
       jobs.push(Job { at: now, sensor: sensor_id(index), found, is_changed: is_changed[index] })
     }
   }
@@ -88,7 +88,7 @@ fn choose(trip: Trip, batteries: [Condition]) -> List<Bool> {
     invariant due.size == indexes[..index].count(other => needs_spare(trip, batteries, other))
     invariant due.all_distinct(other => other)
 
-    if is_due(trip, index, found) { due.push(index) }
+    if is_due_for_spare(trip, index, found) { due.push(index) }
   }
 
   due.sort_by(index => (batteries[index].rank(), index))
@@ -146,7 +146,7 @@ spec fn goes_before(batteries: [Condition], index: Int, other: Int) -> Bool {
 }
 
 // A round leaves out the sensors that a visit names.
-fn is_due(trip: Trip, index: Int, found: Condition) -> Bool {
+fn is_due_for_spare(trip: Trip, index: Int, found: Condition) -> Bool {
   round = trip.round else return false
   found.rank() < round.days and not trip.visits.has(sensor_id(index))
 }

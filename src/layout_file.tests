@@ -48,9 +48,9 @@ fn joining(a: Int, b: Int, forward: Percent, back: Percent) -> Link {
 }
 
 test "the defaults are those in README.md" {
-  plan = parse("station s")
-  expect plan.days == 30
-  expect plan.policy == Policy {
+  layout = parse("station s")
+  expect layout.days == 30
+  expect layout.policy == Policy {
     margin: 1.5,
     low_battery: 20,
     surcharge: 10,

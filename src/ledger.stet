@@ -1,6 +1,6 @@
 // Works out the fate of every reading, from what the nodes hold and have logged when a run ends.
 import ./layout { sensor_id }
-import ./messages { Reading, is_due }
+import ./messages { Reading, is_scheduled }
 import ./network { Network }
 import ./queue { Loss }
 import ./routing { NodeId }
@@ -44,7 +44,7 @@ pub fn entries(network: Network) -> List<Entry> {
       }
 
       origin = sensor_id(index)
-      if not is_due(origin, network.layout.policy.reading_every, taken_at) { continue }
+      if not is_scheduled(origin, network.layout.policy.reading_every, taken_at) { continue }
       reading = Reading { origin, taken_at }
       prove network.has_taken(index, taken_at)
       listed.push(Entry { reading, fate: fate_of(network, undelivered, reading) })

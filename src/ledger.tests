@@ -98,7 +98,7 @@ test "in any forest, each reading is listed once, with a fate that the nodes bea
 test "with charge, room and tries to spare, no change in the links loses a reading" (
   sample: Forest,
 ) {
-  plan = Forest { ..sample, supplies: [:ample; 5] }.layout()
-  roomy = Layout { ..plan, policy: Policy { ..plan.policy, queue_size: 9999, max_tries: 9999 } }
+  layout = Forest { ..sample, supplies: [:ample; 5] }.layout()
+  roomy = Layout { ..layout, policy: Policy { ..layout.policy, queue_size: 9999, max_tries: 9999 } }
   expect entries(network.run(roomy, sample.seed)).all(entry => entry.fate is not :lost(_, _))
 }

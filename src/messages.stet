@@ -30,4 +30,6 @@ pub data Reply { route: Route?, is_accepted: Bool }
 
 // Says whether it's time for something that a node does every `period` minutes. Nodes take turns,
 // so that their traffic is spread out.
-pub fn is_due(id: NodeId, period: Count, now: Minute) -> Bool { now % period == Int(id) % period }
+pub fn is_scheduled(id: NodeId, period: Count, now: Minute) -> Bool {
+  now % period == Int(id) % period
+}

@@ -2,7 +2,7 @@
 // the crew's.
 import ./crew { Job }
 import ./layout { Layout, Trip, sensor_id, sensor_index }
-import ./messages { Broadcast, Packet, Reading, Reply, is_due }
+import ./messages { Broadcast, Packet, Reading, Reply, is_scheduled }
 import ./policy { Minute, minutes_per_day }
 import ./radio { Radio }
 import ./routing { NodeId }
@@ -64,7 +64,7 @@ spec fn Network.carries_on_from(self, before: Network) -> Bool {
 // If the sensor had a reading due at this time, it's accounted for.
 pub spec fn Network.has_taken(self, index: Int, taken_at: Minute) -> Bool {
   if 0 <= index < @sensors.size
-      and is_due(sensor_id(index), @layout.policy.reading_every, taken_at) {
+      and is_scheduled(sensor_id(index), @layout.policy.reading_every, taken_at) {
     @accounts_for(Reading { origin: sensor_id(index), taken_at }, 0)
   }
 }
@@ -173,7 +173,7 @@ fn Network.run_turn(edit self, index: Int) {
   claim Network.exchange.calls.size == Sensor.finish_try.calls.size
 
   // A reading that's due is taken or lost just once, and nothing is sent first if it has room.
-  spec has_reading = is_due(sensor_id(index), old @layout.policy.reading_every, old @now)
+  spec has_reading = is_scheduled(sensor_id(index), old @layout.policy.reading_every, old @now)
   claim Sensor.take_reading.calls.size == if has_reading { 1 } else { 0 }
   claim before Sensor.broadcast(sensor, _) {
     not has_reading or Sensor.take_reading called or sensor.queue.is_full()
@@ -197,7 +197,7 @@ fn Network.run_turn(edit self, index: Int) {
   // The sensor sends all that it can, including the new reading.
   claim @sensors[index].next_packet(@now) is none
 
-  is_reading_due = is_due(sensor_id(index), @layout.policy.reading_every, @now)
+  is_reading_due = is_scheduled(sensor_id(index), @layout.policy.reading_every, @now)
   needs_room = is_reading_due and @sensors[index].queue.is_full()
   if is_reading_due and not needs_room { @sensors[index].take_reading(@now) }
   logged = @sensors[index].queue.losses.size

@@ -500,7 +500,7 @@ test "in any forest, charge rises only at a listed change, and a dead sensor tak
         network.jobs[listed..].any(job => job.sensor == id and job.is_changed and job.at == now)
       charge: Int = if is_changed { sensor.battery.capacity } else { charges[index] }
       expect sensor.battery.left <= charge
-      if is_due(id, network.layout.policy.reading_every, now) {
+      if is_scheduled(id, network.layout.policy.reading_every, now) {
         if sensor.queue.losses.any(loss => loss.at == now and loss.cause is :never_taken) {
           // Before its turn, a sensor can only have spent its charge on replies. In its turn, it
           // only sends first if its queue is full, and at most one reading leaves before it drains.

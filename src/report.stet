@@ -39,10 +39,10 @@ pub fn switches<E>(forest: Network, print: fn(Str) fails E) {
   print_in_order(lines, print)
 }
 
-fn describe_switch(switch: Switch, plan: Layout) -> Text {
-  from = if switch.from is some(id) { plan.name(id) } else { "(none)" }
+fn describe_switch(switch: Switch, layout: Layout) -> Text {
+  from = if switch.from is some(id) { layout.name(id) } else { "(none)" }
   to: Text = if switch.to is some(choice) {
-    "{plan.name(choice.parent)} at cost {choice.cost}"
+    "{layout.name(choice.parent)} at cost {choice.cost}"
   } else {
     "(none)"
   }
@@ -86,22 +86,22 @@ fn print_in_order<E>(take lines: List<(Minute, Text)>, print: fn(Str) fails E) {
 }
 
 // Lists each reading and its fate.
-pub fn readings<E>(entries: [Entry], plan: Layout, print: fn(Str) fails E) {
+pub fn readings<E>(entries: [Entry], layout: Layout, print: fn(Str) fails E) {
   print("\nReadings\n")
   if entries.is_empty() { print("(none)\n") }
   for entry in entries {
     reading = entry.reading
     print(
-      "{clock(reading.taken_at)}  {plan.name(reading.origin)}: {describe_fate(entry.fate, plan)}\n"
+      "{clock(reading.taken_at)}  {layout.name(reading.origin)}: {describe_fate(entry.fate, layout)}\n"
     )
   }
 }
 
-fn describe_fate(fate: Fate, plan: Layout) -> Text {
+fn describe_fate(fate: Fate, layout: Layout) -> Text {
   match fate {
     :delivered(arrival) => "delivered {clock(arrival.at)} in {counted(arrival.hops, "hop")}"
-    :queued(holder) => "queued at {plan.name(holder)}"
-    :lost(by, loss) => "lost {clock(loss.at)} at {plan.name(by)}, {loss.cause.text}"
+    :queued(holder) => "queued at {layout.name(holder)}"
+    :lost(by, loss) => "lost {clock(loss.at)} at {layout.name(by)}, {loss.cause.text}"
   }
 }
 

@@ -1,7 +1,7 @@
 // The rules that each sensor follows.
 import ./battery { Battery, Use }
 import ./link { Cost }
-import ./messages { Broadcast, Packet, Parcel, Reading, Reply, is_due }
+import ./messages { Broadcast, Packet, Parcel, Reading, Reply, is_scheduled }
 import ./policy { Minute, Policy }
 import ./queue { Loss, Queue }
 import ./routing { NodeId, Route, Router }
@@ -189,7 +189,7 @@ pub fn Sensor.broadcast(edit self, now: Minute) -> Broadcast? {
     result?.is_question == true and @paused_until >= now + 2
   }
 
-  is_beacon = is_due(@router.id, @router.policy.beacon_every, now)
+  is_beacon = is_scheduled(@router.id, @router.policy.beacon_every, now)
   if @battery.is_drained() or not (is_beacon or @owes_question or @owes_answer) { return none }
   beacon: List<NodeId>? = if is_beacon { @end_beacon_period(now) } else { none }
   broadcast = Broadcast { from: @router.id, route: @route(), beacon, is_question: @owes_question }

@@ -1,5 +1,5 @@
 // The rules that the station follows. It has mains power, and every route ends at it.
-import ./messages { Broadcast, Packet, Reading, Reply, is_due }
+import ./messages { Broadcast, Packet, Reading, Reply, is_scheduled }
 import ./policy { Minute, Policy }
 import ./routing { Edition, NodeId, Route }
 
@@ -24,7 +24,7 @@ fn Station.route(self) -> Route { Route { cost: 0, hops: 0, parent: none, editio
 pub fn Station.broadcast(edit self, now: Minute) -> Broadcast? {
   claim if old @owes_answer { result is not none }
 
-  is_beacon = is_due(id, @policy.beacon_every, now)
+  is_beacon = is_scheduled(id, @policy.beacon_every, now)
   if not (is_beacon or @owes_answer) { return none }
   @owes_answer = false
   if is_beacon { @edition += 1 }

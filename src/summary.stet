@@ -48,10 +48,10 @@ fn tally(entries: [Entry]) -> [(Str, Int); 4] {
 // A reading counts toward the season that it was due in.
 fn seasons(forest: Network, entries: [Entry]) -> Text {
   var rows: List<List<Text>> = [["season", "first day", "readings", "delivered", "queued", "lost"]]
-  plan = forest.layout
-  for index, season in plan.seasons {
-    if season.start() >= plan.end() { break }
-    end = plan.seasons.get(index + 1)?.start() else plan.end()
+  layout = forest.layout
+  for index, season in layout.seasons {
+    if season.start() >= layout.end() { break }
+    end = layout.seasons.get(index + 1)?.start() else layout.end()
     first = entries.partition_point(entry => entry.reading.taken_at < season.start())
     after = entries.partition_point(entry => entry.reading.taken_at < end)
     var row: List<Text> = [season.name, "{season.first_day}"]
