@@ -1,4 +1,5 @@
-// The tables at the top of the report: readings by season, battery use and the final routes.
+// The top of the report: totals, readings by season, battery use, the crew's list and the final
+// routes.
 import unicode { Align }
 import ./battery { Use }
 import ./ledger { Entry }
@@ -9,7 +10,9 @@ import ./report { clock, counted }
 import ./sensor { Sensor }
 
 pub fn text(forest: Network, entries: [Entry]) -> Text {
-  [totals(forest, entries), seasons(forest, entries), batteries(forest), routes(forest)].join("\n")
+  var output = [totals(forest, entries), seasons(forest, entries), battery_use(forest)].join("\n")
+  if forest.layout.has_trip_in_run() { report.battery_changes(forest, line => output.add(line)) }
+  "{output}\n{routes(forest)}"
 }
 
 fn totals(forest: Network, entries: [Entry]) -> Text {
@@ -62,24 +65,26 @@ fn seasons(forest: Network, entries: [Entry]) -> Text {
   section("Seasons", rows, [:left, :right, :right, :right, :right, :right])
 }
 
-// The table of battery use, and then the list of changes if the crew came.
-fn batteries(forest: Network) -> Text {
-  has_crew = forest.layout.has_trip_in_run()
-  var heading: List<Text> = ["sensor", "start"]
-  if has_crew { heading.push("added") }
-  var rows: List<List<Text>> = [heading + ["data", "replies", "beacons", "checks", "left", "state"]]
+// The column `added` is left out if the crew never came.
+fn battery_use(forest: Network) -> Text {
+  var rows: List<List<Text>> = [
+    ["sensor", "start", "added", "data", "replies", "beacons", "checks", "left", "state"],
+  ]
+  added_column = 2
   for sensor in forest.sensors {
-    var row: List<Text> = [forest.layout.name(sensor.router.id), "{sensor.battery.initial}"]
-    if has_crew { row.push("{sensor.battery.added}") }
+    name = forest.layout.name(sensor.router.id)
+    var row: List<Text> = [name, "{sensor.battery.initial}", "{sensor.battery.added}"]
     for use in Use.all { row.push("{sensor.battery.spent_on(use)}") }
     rows.push(row + ["{sensor.battery.left}", battery_state(sensor)])
   }
 
+  if not forest.layout.has_trip_in_run() {
+    for edit row in rows { row.remove(added_column) }
+  }
+
   alignments =
     rows[0].map(title => if title is "sensor" | "state" { Align.left } else { Align.right })
-  var output = section("Battery use, in transmissions", rows, alignments)
-  if has_crew { report.battery_changes(forest, line => output.add(line)) }
-  output
+  section("Battery use, in transmissions", rows, alignments)
 }
 
 fn battery_state(sensor: Sensor) -> Text {
