@@ -1,8 +1,9 @@
 // Helpers that several modules' tests share.
+import ./freshness { Edition }
 import ./layout { Layout }
 import ./layout_file
 import ./link { Cost }
-import ./routing { Edition, Route }
+import ./routing { Route }
 import ./station
 
 // Reads a layout in which a semicolon also ends a line, so that related lines can share one.

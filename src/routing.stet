@@ -1,12 +1,9 @@
 // How a sensor chooses its parent, from what its neighbors advertise and what its links cost.
+import ./freshness { Edition, Freshness }
 import ./link { Cost, Estimate }
 import ./policy { Minute, Policy }
 
 pub type NodeId = distinct Int
-
-// How recent a route is. The station numbers its beacons from 1, and a sensor only repeats its
-// parent's number, so no later edition can arise among sensors that are cut off.
-pub type Edition = Size
 
 // A way to the station, as its owner advertises it. Only the station's own route has no parent.
 pub data Route { cost: Cost, hops: Size, parent: NodeId?, edition: Edition }
@@ -33,11 +30,7 @@ pub type Router {
   pub readonly parent: NodeId? = none,
   pub readonly switches: List<Switch> = [],
   neighbors: Map<NodeId, Neighbor> = Map(),
-  newest_edition: Edition = 0,  // Of all the routes that this sensor has had.
-
-  // The newest edition as it was when a parent last stopped working. News that's no later than this
-  // may rest on the route that was lost, so it can't win a neighbor the place of parent.
-  stale_edition: Edition = 0,
+  freshness: Freshness = Freshness.new(),
 }
   // A working parent is left only for an improvement greater than the margin.
   claim every pub method { @keeps_margin(old self) }
@@ -66,17 +59,17 @@ pub type Router {
   // News only goes stale when a parent stops working, and only if it's no later than a route that
   // the sensor has had. So a real way around, whose editions keep rising, is never shut out.
   claim every pub method except [restart] {
-    @stale_edition
-        == if @has_lost_route(old self) { old @newest_edition } else { old @stale_edition }
-      and @newest_edition == max(old @newest_edition, @parent_edition())
+    @freshness.stale
+        == if @has_lost_route(old self) { old @freshness.newest } else { old @freshness.stale }
+      and @freshness.newest == max(old @freshness.newest, @parent_edition())
   }
 
   // A sensor that loses its route never replaces it, then or later, with one that was built on it.
-  claim @stale_edition <= @newest_edition
+  claim every pub method { @has_noted_edition() }
   claim every pub method {
     if @parent != old @parent and @parent is not none {
-      @parent_edition() > old @stale_edition
-        and if @has_lost_route(old self) { @parent_edition() > old @newest_edition }
+      @parent_edition() > old @freshness.stale
+        and if @has_lost_route(old self) { @parent_edition() > old @freshness.newest }
     }
   }
 
@@ -148,13 +141,16 @@ spec fn Router.price(self, id: NodeId) -> Int? {
 
 // The price of a neighbor that could become the parent, which takes fresh news too.
 spec fn Router.fresh_price(self, id: NodeId) -> Int? {
-  if (try @news_of(id)).edition > @stale_edition { @price(id) } else { none }
+  if (try @news_of(id)).edition > @freshness.stale { @price(id) } else { none }
 }
 
 // The edition of the parent's route, or 0 if there's none.
 spec fn Router.parent_edition(self) -> Int {
   if @parent is some(parent) and @news_of(parent) is some(route) { route.edition } else { 0 }
 }
+
+// The parent's edition counts among those that the sensor has held.
+pub spec fn Router.has_noted_edition(self) -> Bool { @parent_edition() <= @freshness.newest }
 
 // The parent of `before` no longer works.
 spec fn Router.has_lost_route(self, before: Router) -> Bool {
@@ -170,17 +166,15 @@ pub spec fn Router.keeps_margin(self, before: Router) -> Bool {
 }
 
 // The parent works, and no neighbor with fresh news beats it by more than the margin. There's no
-// parent only if no such neighbor works. The parent's edition has been noted.
+// parent only if no such neighbor works.
 pub spec fn Router.is_settled(self) -> Bool {
-  (if @parent is some(parent) { @price(parent) is not none })
-    and @parent_edition() <= @newest_edition
-    and every other, _ in @neighbors {
-      if @fresh_price(other) is some(offered) {
-        @parent is some(parent)
-          and @price(parent) is some(price)
-          and price - offered <= @policy.margin.units
-      }
+  (if @parent is some(parent) { @price(parent) is not none }) and every other, _ in @neighbors {
+    if @fresh_price(other) is some(offered) {
+      @parent is some(parent)
+        and @price(parent) is some(price)
+        and price - offered <= @policy.margin.units
     }
+  }
 }
 
 // This neighbor works and has fresh news. Of those that do, none is cheaper, and none that was
@@ -214,12 +208,14 @@ spec fn Router.bears_out(self, switch: Switch) -> Bool {
 
 // Takes in a neighbor's latest advertisement.
 pub fn Router.hear(edit self, from: NodeId, route: Route?, now: Minute) {
-  proved require @is_settled()
+  proved require @is_settled() and @has_noted_edition()
   claim @has_heard(old self, from, route) and @has_links_of(old self)
   claim @has_dated_switches(old self, now)
 
   // A sensor hears from every neighbor in each period, so it can't look through them all each time.
-  claim if old @parent != from and @parent == old @parent { Router.cheapest never called }
+  claim if old @parent != from and @parent == old @parent {
+    Router.cheapest_with_fresh_news never called
+  }
 
   @neighbors.get_or_insert(from, Neighbor { link: Estimate.new(), route: none }).route = route
   if @could_change_parent(from) { @choose_parent(now) }
@@ -251,8 +247,8 @@ pub fn Router.record_beacon(edit self, echoed_by: [NodeId], now: Minute) {
 pub spec fn Router.has_restarted(self, before: Router, now: Minute) -> Bool {
   @neighbors.is_empty()
     and @parent is none
-    and @newest_edition == 0
-    and @stale_edition == 0
+    and @freshness.newest == 0
+    and @freshness.stale == 0
     and @switches
       == if before.parent is none {
         before.switches
@@ -271,8 +267,7 @@ pub fn Router.restart(edit self, now: Minute) {
 
   @parent = none
   @neighbors = Map()
-  @newest_edition = 0
-  @stale_edition = 0
+  @freshness = Freshness.new()
 }
 
 pub fn Router.route(self) -> Route? {
@@ -294,15 +289,15 @@ pub fn Router.route(self) -> Route? {
 
   parent = try @parent
   onward = try @neighbors.get(parent)?.route
-  Route { cost: try @cost_via(parent), hops: onward.hops + 1, parent, edition: onward.edition }
+  Route { cost: try @parent_cost(), hops: onward.hops + 1, parent, edition: onward.edition }
 }
 
 // Returns the cost of the link to a neighbor alone, or none if it's down.
 pub fn Router.link_cost(self, id: NodeId) -> Cost? { (try @neighbors.get(id)).link.cost() }
 
-fn Router.cost_via(self, id: NodeId) -> Cost? { @offer(try @neighbors.get(id)) }
-
-fn Router.offer(self, neighbor: Neighbor) -> Cost? {
+// Returns the cost of reaching the station through a neighbor, or none if it wouldn't work as a
+// parent. It makes no difference how old its news is.
+fn Router.cost_through(self, neighbor: Neighbor) -> Cost? {
   route = try neighbor.route
 
   // Sensors in a loop keep raising each other's hops, until this ends it.
@@ -310,13 +305,18 @@ fn Router.offer(self, neighbor: Neighbor) -> Cost? {
   (try neighbor.link.cost()) + route.cost
 }
 
-// The same for a neighbor that's to become the parent.
-fn Router.fresh_offer(self, neighbor: Neighbor) -> Cost? {
-  if (try neighbor.route).edition > @stale_edition { @offer(neighbor) } else { none }
+// Returns the cost through the present parent, or none if there's none or it has stopped working.
+fn Router.parent_cost(self) -> Cost? { @cost_through(try @neighbors.get(try @parent)) }
+
+// Returns the cost through a neighbor that could become the new parent, or none if it couldn't.
+// Unlike the present parent, it has to have fresh news.
+fn Router.candidate_cost(self, neighbor: Neighbor) -> Cost? {
+  if @freshness.is_fresh((try neighbor.route).edition) { @cost_through(neighbor) } else { none }
 }
 
-// A tie goes to the neighbor that was heard first.
-fn Router.cheapest(self) -> Choice? {
+// Returns the cheapest neighbor that works, passing over any whose news is stale. A tie goes to the
+// one that was heard first.
+fn Router.cheapest_with_fresh_news(self) -> Choice? {
   claim if result is some(best) {
     @price(best.parent) == best.cost.units and @is_first_choice(best.parent)
   }
@@ -339,7 +339,7 @@ fn Router.cheapest(self) -> Choice? {
       }
     }
 
-    cost = @fresh_offer(neighbor) else continue
+    cost = @candidate_cost(neighbor) else continue
     if best is some(leader) and leader.cost <= cost { continue }
     best = Choice { parent: id, cost }
   }
@@ -351,24 +351,27 @@ fn Router.cheapest(self) -> Choice? {
 fn Router.could_change_parent(self, id: NodeId) -> Bool {
   if @parent == id { return true }
   neighbor = @neighbors.get(id) else return false
-  cost = @fresh_offer(neighbor) else return false
+  cost = @candidate_cost(neighbor) else return false
   @reason_to_switch(Choice { parent: id, cost }) is not none
 }
 
 fn Router.choose_parent(edit self, now: Minute) {
-  if @parent is some(parent) and @cost_via(parent) is none { @stale_edition = @newest_edition }
-  best = @cheapest()
+  // A loss is noted before choosing, or the new route could be one that rests on the lost one.
+  if @parent is not none and @parent_cost() is none { @freshness.note_route_lost() }
+
+  best = @cheapest_with_fresh_news()
   if @reason_to_switch(best) is some(reason) {
     @switches.push(Switch { at: now, from: @parent, to: best, reason })
     @parent = best?.parent
   }
 
-  if @route() is some(route) { @newest_edition = max(@newest_edition, route.edition) }
+  // The route is noted after choosing, since neighbors can only build on the one that's kept.
+  if @route() is some(route) { @freshness.note_route_held(route.edition) }
 }
 
 fn Router.reason_to_switch(self, best: Choice?) -> Reason? {
   parent = @parent else return if best is none { none } else { :found_route }
-  cost = @cost_via(parent) else return @fault_of(parent)
+  cost = @parent_cost() else return @fault_of(parent)
   if cost - (try best).cost > @policy.margin { :cheaper(was: cost) } else { none }
 }
 

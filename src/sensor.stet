@@ -42,6 +42,7 @@ pub type Sensor {
 
   // The rules for parents hold of each whole step, even one that updates the router twice.
   claim @router.is_settled()
+  claim @router.has_noted_edition()
   claim every pub method { @router.keeps_margin(old @router) }
 
   // No reading vanishes. `finish_try` has its own claim, since it can hand one on.

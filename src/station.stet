@@ -1,7 +1,8 @@
 // The rules that the station follows. It has mains power, and every route ends at it.
+import ./freshness { Edition }
 import ./messages { Broadcast, Packet, Reading, Reply, is_scheduled }
 import ./policy { Minute, Policy }
-import ./routing { Edition, NodeId, Route }
+import ./routing { NodeId, Route }
 
 pub const id = NodeId(0)
 
