@@ -3,6 +3,7 @@ import ./freshness { Edition }
 import ./layout { Layout }
 import ./layout_file
 import ./link { Cost }
+import ./policy { Instant, Minute }
 import ./routing { Route }
 import ./station
 
@@ -13,3 +14,6 @@ pub fn layout_of(lines: Str) -> Layout { layout_file.parse(lines.replace(";", "\
 pub fn costing(cost: Cost, edition: Edition = 1) -> Route {
   Route { cost, hops: 1, parent: station.id, edition }
 }
+
+// An instant in this minute, for a test in which its step doesn't matter.
+pub fn during(minute: Minute) -> Instant { Instant { minute, step: 0 } }

@@ -21,7 +21,7 @@ pub fn entries(network: Network) -> List<Entry> {
 
   claim every entry in result { is_fate_of(network, entry.reading, entry.fate) }
 
-  undelivered = undelivered_fates(network.sensors, network.last_losers)
+  undelivered = undelivered_fates(network.sensors)
   var listed = List<Entry>()
   for taken_at in 0..network.now {
     invariant every entry in listed { is_fate_of(network, entry.reading, entry.fate) }
@@ -100,13 +100,13 @@ fn fate_of(network: Network, undelivered: Map<Reading, Fate>, reading: Reading) 
 
 // A reading can have several copies. It's queued if any of them is, and otherwise it was lost with
 // the last one.
-fn undelivered_fates(sensors: [Sensor], last_losers: Map<Reading, NodeId>) -> Map<Reading, Fate> {
+fn undelivered_fates(sensors: [Sensor]) -> Map<Reading, Fate> {
   claim every reading, fate in result { is_undelivered_fate_of(sensors, reading, fate) }
   claim every reading: Reading {
     if any sensor in sensors { sensor.queue.accounts_for(reading, 0) } { result.has(reading) }
   }
 
-  var fates = last_losses(sensors, last_losers)
+  var fates = last_losses(sensors)
   spec lost = fates
   for at, sensor in sensors {
     invariant every reading, _ in lost { fates.has(reading) }
@@ -148,7 +148,7 @@ fn undelivered_fates(sensors: [Sensor], last_losers: Map<Reading, NodeId>) -> Ma
 }
 
 // Finds the latest loss of each reading that has one.
-fn last_losses(sensors: [Sensor], last_losers: Map<Reading, NodeId>) -> Map<Reading, Fate> {
+fn last_losses(sensors: [Sensor]) -> Map<Reading, Fate> {
   claim are_logged(sensors, result)
   claim every sensor in sensors { covers(result, sensor.queue.losses) }
 
@@ -162,11 +162,7 @@ fn last_losses(sensors: [Sensor], last_losers: Map<Reading, NodeId>) -> Map<Read
       invariant every done in sensors[..at] { covers(fates, done.queue.losses) }
       invariant covers(fates, sensor.queue.losses[..place])
 
-      if fates.get(loss.reading) is some(:lost(_, other)) {
-        is_last_loser = last_losers.get(loss.reading) == sensor.router.id
-        if other.at > loss.at or (other.at == loss.at and not is_last_loser) { continue }
-      }
-
+      if fates.get(loss.reading) is some(:lost(_, other)) and other.at > loss.at { continue }
       fates[loss.reading] = :lost(sensor.router.id, loss)
     }
   }

@@ -3,7 +3,7 @@ import ./forests { Forest }
 import ./helpers { layout_of }
 import ./layout { Layout }
 import ./messages { Packet, Parcel }
-import ./policy { Policy }
+import ./policy { Instant, Policy }
 import ./routing { Route }
 
 fn fates(lines: Str) -> List<Fate> {
@@ -13,12 +13,14 @@ fn fates(lines: Str) -> List<Fate> {
 test "a stranded sensor queues what fits, and loses the rest" {
   reading = Reading { origin: NodeId(1), taken_at: 721 }
   expect fates("station s; sensor a 999; set days 1; set reading-every 720; set queue 1")
-    == [:queued(NodeId(1)), :lost(NodeId(1), Loss { reading, at: 721, cause: :queue_full })]
+      is [:queued(holder), :lost(by, loss)]
+    and (holder, by) == (NodeId(1), NodeId(1))
+    and (loss.reading, loss.at.minute, loss.cause) == (reading, 721, :queue_full)
 }
 
 test "a drained battery loses what was queued and what was still to come" {
   causes = fates("station s; sensor a 5; set days 1; set reading-every 720")
-    .map(fate => if fate is :lost(_, loss) { "{loss.cause.name} {loss.at}" } else { "" })
+    .map(fate => if fate is :lost(_, loss) { "{loss.cause.name} {loss.at.minute}" } else { "" })
   expect causes == ["battery_drained 121", "never_taken 721"]
 }
 
@@ -31,12 +33,13 @@ test "a reading that its sender gave up on is still delivered if only the reply 
 
 test "a reading with two lost copies is listed with the later loss, in either order" {
   reading = Reading { origin: NodeId(1), taken_at: 1 }
-  (first, second, last_loser) = each((5, 9, 2), (9, 5, 1), (9, 9, 1), (9, 9, 2))
-  last_losers = Map.of_pairs([(reading, NodeId(last_loser))])
-  expect undelivered_fates([loser(1, first), loser(2, second)], last_losers).get(reading)
+  earlier = Instant { minute: each(5, 9), step: 1 }
+  later = Instant { minute: 9, step: 2 }
+  (first, second, last_loser) = each((earlier, later, 2), (later, earlier, 1))
+  expect undelivered_fates([loser(1, first), loser(2, second)]).get(reading)
       is some(:lost(by, loss))
     and by == NodeId(last_loser)
-    and loss.at == 9
+    and loss.at == later
 }
 
 test "a copy that outlasts its relay's by a few tries is the last one" {
@@ -51,7 +54,7 @@ test "a copy that outlasts its relay's by a few tries is the last one" {
 }
 
 // A sensor whose last unit of charge went on accepting the first sensor's first reading.
-fn loser(id: Int, now: Int) -> Sensor {
+fn loser(id: Int, now: Instant) -> Sensor {
   var sensor = Sensor.new(NodeId(id), Policy { max_hops: 2 }, Battery.new(1, 1))
   parcel = Parcel { reading: Reading { origin: NodeId(1), taken_at: 1 }, hops: 1 }
   route = Route { cost: 9, hops: 2, parent: NodeId(id), edition: 1 }
@@ -82,14 +85,15 @@ test "in any forest, each reading is listed once, with a fate that the nodes bea
       :queued(holder) => expect holders.has(holder)
       :lost(by, loss) => {
         expect holders == [] and loss.reading == reading
-        if loss.cause is :out_of_tries | :battery_drained {
-          expect forest.last_losers.get(reading) == by
-        }
-
         expect forest.sensors[Int(by) - 1].queue.losses.has(loss)
-        expect forest.sensors.all(sensor => {
-          sensor.queue.losses.all(other => other.reading != reading or other.at <= loss.at)
-        })
+
+        // No other sensor's loss ties with it, so the layout's order never decides.
+        for sensor in forest.sensors {
+          for other in sensor.queue.losses {
+            if other.reading != reading { continue }
+            expect other.at < loss.at or (other.at == loss.at and sensor.router.id == by)
+          }
+        }
       }
     }
   }

@@ -3,9 +3,8 @@
 import ./crew { Job }
 import ./layout { Layout, Trip, sensor_id, sensor_index }
 import ./messages { Broadcast, Packet, Reading, Reply, is_scheduled }
-import ./policy { Minute, minutes_per_day }
+import ./policy { Instant, Minute, minutes_per_day }
 import ./radio { Radio }
-import ./routing { NodeId }
 import ./sensor { Sensor }
 import ./station { Station }
 
@@ -16,10 +15,7 @@ pub type Network {
   pub readonly radio: Radio,
   pub readonly now: Minute = 0,
   pub readonly jobs: List<Job> = [],  // By time, and then in the layout's order.
-
-  // Who last lost a copy of each reading. The sensors' logs only tell the minute, and the layout's
-  // order doesn't settle a tie, since a relay can drain in another sensor's turn.
-  pub readonly last_losers: Map<Reading, NodeId> = Map(),
+  steps: Size = 0,                    // The instants that have been handed out.
   seasons_begun: Size = 0,
 }
   claim every index, sensor in @sensors { sensor.router.id == sensor_id(index) }
@@ -199,12 +195,8 @@ fn Network.run_turn(edit self, index: Int) {
 
   is_reading_due = is_scheduled(sensor_id(index), @layout.policy.reading_every, @now)
   needs_room = is_reading_due and @sensors[index].queue.is_full()
-  if is_reading_due and not needs_room { @sensors[index].take_reading(@now) }
-  logged = @sensors[index].queue.losses.size
-  if @sensors[index].broadcast(@now) is some(broadcast) {
-    note_losses(edit @last_losers, @sensors[index], logged)
-    @spread(broadcast)
-  }
+  if is_reading_due and not needs_room { @sensors[index].take_reading(@next_instant()) }
+  if @sensors[index].broadcast(@next_instant()) is some(broadcast) { @spread(broadcast) }
 
   // The reading waits until there's room, or the sensor can send no more. A sensor in a route check
   // offers no packet even now, since its queue may hold the one that began the check.
@@ -218,7 +210,7 @@ fn Network.run_turn(edit self, index: Int) {
       @make_try(index, packet)
     }
 
-    @sensors[index].take_reading(@now)
+    @sensors[index].take_reading(@next_instant())
   }
 
   // This ends soon, since each parcel has a limited number of tries, and none arrives meanwhile.
@@ -239,15 +231,14 @@ fn Network.make_try(edit self, index: Int, packet: Packet) {
   claim @sensors[index].battery.left < old @sensors[index].battery.left
 
   reply = @exchange(packet)
-  logged = @sensors[index].queue.losses.size
-  @sensors[index].finish_try(reply, @now)
-  note_losses(edit @last_losers, @sensors[index], logged)
+  @sensors[index].finish_try(reply, @next_instant())
 }
 
-// Notes the copies that a transmission has just cost a sensor, which had logged this many losses
-// before it.
-fn note_losses(edit last_losers: Map<Reading, NodeId>, sensor: Sensor, logged: Size) {
-  for loss in sensor.queue.losses[logged..] { last_losers[loss.reading] = sensor.router.id }
+// Returns a later instant at each call. Every step in which a sensor can lose a reading gets its
+// own, so the sensors' logs show which of two copies went last.
+fn Network.next_instant(edit self) -> Instant {
+  @steps += 1
+  Instant { minute: @now, step: @steps }
 }
 
 fn Network.spread(edit self, broadcast: Broadcast) {
@@ -277,11 +268,7 @@ fn Network.exchange(edit self, packet: Packet) -> Reply? {
   reply = if packet.to == station.id {
     @station.receive(packet, @now)
   } else {
-    relay = sensor_index(packet.to)
-    logged = @sensors[relay].queue.losses.size
-    answer = try @sensors[relay].receive(packet, @now)
-    note_losses(edit @last_losers, @sensors[relay], logged)
-    answer
+    try @sensors[sensor_index(packet.to)].receive(packet, @next_instant())
   }
 
   if @radio.carries(packet.to, packet.from) { reply } else { none }

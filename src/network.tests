@@ -1,7 +1,7 @@
 // Small forests, by topic. A helper that only one topic uses is under its heading. Large forests
 // are in stands.tests.
 import ./forests { Forest }
-import ./helpers { costing, layout_of }
+import ./helpers { costing, during, layout_of }
 import ./layout { Link, Season }
 import ./layout_file
 import ./ledger
@@ -399,11 +399,11 @@ test "a sensor in a route check doesn't forward the packet to make room" {
   suspect = Reading { origin: b, taken_at: 99 }
   route = routing.Route { cost: 0.5, hops: 2, parent: a, edition: 1 }
   packet = Packet { from: b, to: a, route, parcel: messages.Parcel { reading: suspect, hops: 0 } }
-  expect network.sensors[0].receive(packet, 99)?.is_accepted == true
+  expect network.sensors[0].receive(packet, during(99))?.is_accepted == true
   logged = network.sensor(a).queue.losses.size
   while network.now < 105 { network.run_minute() }
 
-  expect network.sensor(a).queue.losses[logged..].map(loss => (loss.at, loss.cause))
+  expect network.sensor(a).queue.losses[logged..].map(loss => (loss.at.minute, loss.cause))
     == [(100, :queue_full), (101, :queue_full)]
   expect network.station.arrivals.get(suspect)?.at == 102
   expect network.station.arrivals.get(Reading { origin: a, taken_at: 102 })?.at == 102
@@ -434,7 +434,7 @@ test "in any crowded forest, a sensor tries to make room, unless it's checking i
       if was_checking(sensor, now) {
         expect not has_tried
       } else if sensor.queue.losses.last() is some(loss)
-          and loss.at == now
+          and loss.at.minute == now
           and loss.cause is :queue_full {
         // A later node's turn may have given it a parent.
         expect has_tried
@@ -469,7 +469,7 @@ test "of two copies that are lost in one minute, the one that's listed is the on
   while network.now <= Int(sender) { network.run_minute() }
   first = ledger.entries(network).first_where(entry => entry.reading.origin == sender)
   expect first?.fate is some(:lost(by, loss))
-    and loss.at == Int(sender)
+    and loss.at.minute == Int(sender)
     and (by, loss.cause)
       == if replies > tries { (relay, :battery_drained) } else { (sender, :out_of_tries) }
 }
@@ -480,7 +480,7 @@ test "the crew comes before any node's turn" {
   // a's readings are due at 00:01, 12:00 and 23:59.
   network =
     forest("station s; sensor a 99 0; set days 1; set reading-every 719; link s a 100%; visit 1 a")
-  expect network.sensor(a).queue.losses.map(loss => loss.at) == [1]
+  expect network.sensor(a).queue.losses.map(loss => loss.at.minute) == [1]
   expect network.station.arrivals.keys().map(reading => reading.taken_at) == [720, 1439]
 }
 
@@ -501,14 +501,14 @@ test "in any forest, charge rises only at a listed change, and a dead sensor tak
       charge: Int = if is_changed { sensor.battery.capacity } else { charges[index] }
       expect sensor.battery.left <= charge
       if is_scheduled(id, network.layout.policy.reading_every, now) {
-        if sensor.queue.losses.any(loss => loss.at == now and loss.cause is :never_taken) {
+        if sensor.queue.losses.any(loss => loss.at.minute == now and loss.cause is :never_taken) {
           // Before its turn, a sensor can only have spent its charge on replies. In its turn, it
           // only sends first if its queue is full, and at most one reading leaves before it drains.
           replied = sensor.battery.spent_on(:reply) - replies[index]
           if replied != charge {
             expect sensor.drained_at == now and held[index] + replied >= sensor.queue.capacity
             expect sensor.queue.losses.count(
-              loss => loss.at == now and loss.cause is :battery_drained
+              loss => loss.at.minute == now and loss.cause is :battery_drained
             ) >= sensor.queue.capacity - 1
           }
         } else {

@@ -14,6 +14,11 @@ pub type ExtraCost = Cost where 0 <= it <= max_extra_cost
 pub type Minute = Size
 pub const minutes_per_day = 24 * 60
 
+// A time that's exact enough to put losses in order, since two copies of a reading can be lost in
+// one minute. `step` rises through the whole run.
+pub data Instant { minute: Minute, step: Size }
+Instant is Ordered
+
 pub data Policy {
   margin: ExtraCost = 1.5,    // A new parent has to be cheaper by more than this.
   low_battery: Percent = 20,  // At or below this charge, a sensor is nearly drained.

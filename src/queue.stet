@@ -1,6 +1,6 @@
 // The readings that a sensor holds, and its log of the ones that it has lost.
 import ./messages { Parcel, Reading }
-import ./policy { Count, Minute }
+import ./policy { Count, Instant }
 
 pub table Cause   | text: Str {
   queue_full      | "queue full"
@@ -9,7 +9,7 @@ pub table Cause   | text: Str {
   never_taken     | "sensor already dead"
 }
 
-pub data Loss { reading: Reading, at: Minute, cause: Cause }
+pub data Loss { reading: Reading, at: Instant, cause: Cause }
 
 pub type Queue {
   pub readonly capacity: Count,
@@ -32,14 +32,16 @@ pub spec fn Queue.holds(self, reading: Reading) -> Bool {
 
 // The reading is either here, or logged as lost at the time `since` or later.
 pub spec fn Queue.accounts_for(self, reading: Reading, since: Int) -> Bool {
-  @holds(reading) or any loss in @losses { loss.reading == reading and loss.at >= since }
+  @holds(reading) or any loss in @losses { loss.reading == reading and loss.at.minute >= since }
 }
 
 // No loss in `before` has left the log, and what it held is still here or was lost just now.
-pub spec fn Queue.keeps_track_of(self, before: Queue, now: Minute) -> Bool {
+pub spec fn Queue.keeps_track_of(self, before: Queue, now: Instant) -> Bool {
   every reading: Reading {
     every since: Int {
-      if since <= now and before.accounts_for(reading, since) { @accounts_for(reading, since) }
+      if since <= now.minute and before.accounts_for(reading, since) {
+        @accounts_for(reading, since)
+      }
     }
   }
 }
@@ -63,7 +65,7 @@ pub fn Queue.push(edit self, parcel: Parcel) {
   @parcels.push_back(parcel)
 }
 
-pub fn Queue.log_loss(edit self, reading: Reading, cause: Cause, now: Minute) {
+pub fn Queue.log_loss(edit self, reading: Reading, cause: Cause, now: Instant) {
   @losses.push(Loss { reading, at: now, cause })
 }
 
@@ -86,7 +88,7 @@ fn Queue.remove_first(edit self) -> ignorable Parcel {
 }
 
 // Counts an unanswered try, and gives the first parcel up if that was its last.
-pub fn Queue.record_miss(edit self, max_tries: Count, now: Minute) {
+pub fn Queue.record_miss(edit self, max_tries: Count, now: Instant) {
   require not @parcels.is_empty()
   claim @keeps_track_of(old self, now)
   claim if old @misses + 1 < max_tries {
@@ -106,7 +108,7 @@ pub fn Queue.record_miss(edit self, max_tries: Count, now: Minute) {
 // A refusal shows that the link works, so the first parcel's tries start over.
 pub fn Queue.record_refusal(edit self) { @misses = 0 }
 
-pub fn Queue.lose_all(edit self, cause: Cause, now: Minute) {
+pub fn Queue.lose_all(edit self, cause: Cause, now: Instant) {
   claim @keeps_track_of(old self, now)
   claim @losses.size == old @losses.size + old @parcels.size
   claim every at, loss in old @losses { @losses[at] == loss }

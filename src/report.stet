@@ -101,7 +101,7 @@ fn describe_fate(fate: Fate, layout: Layout) -> Text {
   match fate {
     :delivered(arrival) => "delivered {clock(arrival.at)} in {counted(arrival.hops, "hop")}"
     :queued(holder) => "queued at {layout.name(holder)}"
-    :lost(by, loss) => "lost {clock(loss.at)} at {layout.name(by)}, {loss.cause.text}"
+    :lost(by, loss) => "lost {clock(loss.at.minute)} at {layout.name(by)}, {loss.cause.text}"
   }
 }
 

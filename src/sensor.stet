@@ -2,7 +2,7 @@
 import ./battery { Battery, Use }
 import ./link { Cost }
 import ./messages { Broadcast, Packet, Parcel, Reading, Reply, is_scheduled }
-import ./policy { Minute, Policy }
+import ./policy { Instant, Minute, Policy }
 import ./queue { Loss, Queue }
 import ./routing { NodeId, Route, Router }
 
@@ -120,11 +120,12 @@ pub spec fn Sensor.is_checking(self, before: Sensor, now: Minute) -> Bool {
 
 // Says that the loss's cause is what happened in the step from `before` to now.
 spec fn Sensor.bears_out(self, loss: Loss, before: Sensor) -> Bool {
-  is_new = loss.reading.origin == @router.id and loss.reading.taken_at == loss.at
+  is_new = loss.reading.origin == @router.id and loss.reading.taken_at == loss.at.minute
   match loss.cause {
     :never_taken => is_new and before.battery.left == 0
     :queue_full => is_new and before.queue.parcels.size == @router.policy.queue_size
-    :battery_drained => before.battery.left > 0 and @battery.left == 0 and @drained_at == loss.at
+    :battery_drained =>
+      before.battery.left > 0 and @battery.left == 0 and @drained_at == loss.at.minute
     :out_of_tries => before.queue.parcels.first()?.reading == loss.reading
       and before.queue.misses + 1 >= @router.policy.max_tries
   }
@@ -155,10 +156,10 @@ pub fn Sensor.route(self) -> Route? {
 
 // Returns what the sensor broadcasts in this minute. One broadcast can be a beacon, a question and
 // an answer all at once.
-pub fn Sensor.broadcast(edit self, now: Minute) -> Broadcast? {
+pub fn Sensor.broadcast(edit self, now: Instant) -> Broadcast? {
   claim @queue.keeps_track_of(old @queue, now)
   claim if result is some(sent) {
-    @has_paid(old self, if sent.beacon is none { :route_check } else { :beacon }, now)
+    @has_paid(old self, if sent.beacon is none { :route_check } else { :beacon }, now.minute)
   } else {
     @battery == old @battery
   }
@@ -168,7 +169,7 @@ pub fn Sensor.broadcast(edit self, now: Minute) -> Broadcast? {
   }
 
   // A beacon counts as a try on every link, and its echoes are used just once.
-  claim @router.has_dated_switches(old @router, now)
+  claim @router.has_dated_switches(old @router, now.minute)
   claim @router.has_news_of(old @router)
   claim if result?.beacon is some(echoes) {
     @router.has_scored_beacon(old @router, old @echoed_by)
@@ -184,17 +185,22 @@ pub fn Sensor.broadcast(edit self, now: Minute) -> Broadcast? {
   claim if old @owes_answer and not (old @battery).is_drained() { result is not none }
   claim if result is not none { not @owes_question and not @owes_answer }
   claim @paused_until
-    == if result?.is_question == true { max(old @paused_until, now + 2) } else { old @paused_until }
+    == if result?.is_question == true {
+      max(old @paused_until, now.minute + 2)
+    } else {
+      old @paused_until
+    }
+
   claim if result is some(sent) { sent.is_question == old @owes_question }
   claim if old @owes_question and not @owes_question {
-    result?.is_question == true and @paused_until >= now + 2
+    result?.is_question == true and @paused_until >= now.minute + 2
   }
 
-  is_beacon = is_scheduled(@router.id, @router.policy.beacon_every, now)
+  is_beacon = is_scheduled(@router.id, @router.policy.beacon_every, now.minute)
   if @battery.is_drained() or not (is_beacon or @owes_question or @owes_answer) { return none }
-  beacon: List<NodeId>? = if is_beacon { @end_beacon_period(now) } else { none }
+  beacon: List<NodeId>? = if is_beacon { @end_beacon_period(now.minute) } else { none }
   broadcast = Broadcast { from: @router.id, route: @route(), beacon, is_question: @owes_question }
-  if @owes_question { @pause_until(now + answer_wait_minutes) }
+  if @owes_question { @pause_until(now.minute + answer_wait_minutes) }
   @owes_question = false
   @owes_answer = false
   @pay_for(if is_beacon { :beacon } else { :route_check }, now)
@@ -242,8 +248,8 @@ pub fn Sensor.hear(edit self, broadcast: Broadcast, now: Minute) {
   }
 }
 
-pub fn Sensor.take_reading(edit self, now: Minute) {
-  claim @queue.accounts_for(Reading { origin: @router.id, taken_at: now }, now)
+pub fn Sensor.take_reading(edit self, now: Instant) {
+  claim @queue.accounts_for(Reading { origin: @router.id, taken_at: now.minute }, now.minute)
   claim @queue.keeps_track_of(old @queue, now)
   claim identical(@router, old @router)
 
@@ -252,10 +258,10 @@ pub fn Sensor.take_reading(edit self, now: Minute) {
     @queue.losses == old @queue.losses
       and @queue.parcels.items()
         == (old @queue.parcels).items()
-          + [Parcel { reading: Reading { origin: @router.id, taken_at: now }, hops: 0 }]
+          + [Parcel { reading: Reading { origin: @router.id, taken_at: now.minute }, hops: 0 }]
   }
 
-  reading = Reading { origin: @router.id, taken_at: now }
+  reading = Reading { origin: @router.id, taken_at: now.minute }
   if @battery.is_drained() {
     @queue.log_loss(reading, :never_taken, now)
   } else if @queue.is_full() {
@@ -286,15 +292,19 @@ pub fn Sensor.next_packet(self, now: Minute) -> Packet? {
 }
 
 // Takes in the outcome of sending `next_packet`. The reply is none if it or the packet was lost.
-pub fn Sensor.finish_try(edit self, reply: Reply?, now: Minute) {
+pub fn Sensor.finish_try(edit self, reply: Reply?, now: Instant) {
   require not @queue.parcels.is_empty()
-  claim @has_paid(old self, :data_try, now)
+  claim @has_paid(old self, :data_try, now.minute)
 
   claim @paused_until
-    == if reply?.is_accepted == false { max(old @paused_until, now + 1) } else { old @paused_until }
+    == if reply?.is_accepted == false {
+      max(old @paused_until, now.minute + 1)
+    } else {
+      old @paused_until
+    }
 
   // The try counts on the parent's link, and a reply brings the parent's latest route.
-  claim @router.has_dated_switches(old @router, now)
+  claim @router.has_dated_switches(old @router, now.minute)
   claim old @router.parent is some(to)
     and @router.has_tried(old @router, to, reply is not none)
     and if reply is some(answer) {
@@ -323,7 +333,7 @@ pub fn Sensor.finish_try(edit self, reply: Reply?, now: Minute) {
   // Only the reading that the parent accepted may go without a trace.
   claim every reading: Reading {
     every since: Int {
-      if since <= now and (old @queue).accounts_for(reading, since) {
+      if since <= now.minute and (old @queue).accounts_for(reading, since) {
         @queue.accounts_for(reading, since)
           or (reply?.is_accepted == true and reading == (old @queue).parcels[0].reading)
       }
@@ -331,14 +341,14 @@ pub fn Sensor.finish_try(edit self, reply: Reply?, now: Minute) {
   }
 
   parent = @router.parent else panic("a packet is only sent to a parent")
-  @router.record_try(parent, reply is not none, now)
+  @router.record_try(parent, reply is not none, now.minute)
   if reply is some(answer) {
-    @router.hear(parent, answer.route, now)
+    @router.hear(parent, answer.route, now.minute)
     if answer.is_accepted {
       @queue.pass_on_first()
     } else {
       @queue.record_refusal()
-      @pause_until(now + refusal_wait_minutes)
+      @pause_until(now.minute + refusal_wait_minutes)
     }
   } else {
     @queue.record_miss(@router.policy.max_tries, now)
@@ -348,13 +358,17 @@ pub fn Sensor.finish_try(edit self, reply: Reply?, now: Minute) {
 }
 
 // Takes in a packet, and returns the reply.
-pub fn Sensor.receive(edit self, packet: Packet, now: Minute) -> Reply? {
+pub fn Sensor.receive(edit self, packet: Packet, now: Instant) -> Reply? {
   claim (result is none) == (old @battery).is_drained()
-  claim if result is none { @battery == old @battery } else { @has_paid(old self, :reply, now) }
+  claim if result is none {
+    @battery == old @battery
+  } else {
+    @has_paid(old self, :reply, now.minute)
+  }
 
   // A sender gives up its copy once it's accepted, so this sensor has to have one to go on with,
   // or lose that just now, with its battery.
-  claim if result?.is_accepted == true { @queue.accounts_for(packet.parcel.reading, now) }
+  claim if result?.is_accepted == true { @queue.accounts_for(packet.parcel.reading, now.minute) }
   claim @queue.keeps_track_of(old @queue, now)
 
   // A sender's repeat of what's still here isn't queued twice, whoever else has sent in between.
@@ -376,7 +390,7 @@ pub fn Sensor.receive(edit self, packet: Packet, now: Minute) -> Reply? {
   claim if result?.is_accepted == false { old @queue.parcels.size == @router.policy.queue_size }
 
   // Data carries costs both ways: the sensor learns the sender's route, and replies with its own.
-  claim @router.has_dated_switches(old @router, now)
+  claim @router.has_dated_switches(old @router, now.minute)
   claim @router.has_links_of(old @router)
   claim if result is some(reply) {
     @router.has_heard(old @router, packet.from, packet.route)
@@ -412,7 +426,7 @@ pub fn Sensor.receive(edit self, packet: Packet, now: Minute) -> Reply? {
     == if @owes_question and not old @owes_question {
       old @checks + [
         Check {
-          at: now,
+          at: now.minute,
           sender: packet.from,
           sender_cost: packet.route.cost,
           own_cost: (old self).route()?.cost,
@@ -424,8 +438,8 @@ pub fn Sensor.receive(edit self, packet: Packet, now: Minute) -> Reply? {
     }
 
   if @battery.is_drained() { return none }
-  @check_sender(packet, now)
-  @router.hear(packet.from, packet.route, now)
+  @check_sender(packet, now.minute)
+  @router.hear(packet.from, packet.route, now.minute)
   is_accepted = @accept(packet)
   reply = Reply { route: @route(), is_accepted }
   @pay_for(:reply, now)
@@ -465,12 +479,12 @@ fn Sensor.accept(edit self, packet: Packet) -> Bool {
   true
 }
 
-fn Sensor.pay_for(edit self, use: Use, now: Minute) {
+fn Sensor.pay_for(edit self, use: Use, now: Instant) {
   proved require not @battery.is_drained()
 
   @battery.spend(use)
   if @battery.is_drained() {
-    @drained_at = now
+    @drained_at = now.minute
     @queue.lose_all(:battery_drained, now)
   }
 }
