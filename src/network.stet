@@ -1,5 +1,6 @@
-// Runs a forest minute by minute. It only carries messages: every decision is a node's own, or
-// the crew's.
+// Runs a forest minute by minute. It keeps the time, carries messages, sends the crew, and orders
+// the steps of a sensor's turn, which decides when a reading waits for room. What a node does at
+// each step is its own decision.
 import ./crew { Job }
 import ./layout { Layout, Trip, sensor_id, sensor_index }
 import ./messages { Broadcast, Packet, Reading, Reply, is_scheduled }
@@ -152,6 +153,8 @@ fn Network.send_crew(edit self, trip: Trip) {
   }
 }
 
+// A sensor takes any reading that's due, broadcasts, and sends its packets. If its queue is full,
+// the reading waits until it has broadcast and tried to make room.
 fn Network.run_turn(edit self, index: Int) {
   claim @carries_on_from(old self) and @has_taken(index, @now)
   claim @has_gained_no_charge(old self)
@@ -195,26 +198,40 @@ fn Network.run_turn(edit self, index: Int) {
 
   is_reading_due = is_scheduled(sensor_id(index), @layout.policy.reading_every, @now)
   needs_room = is_reading_due and @sensors[index].queue.is_full()
-  if is_reading_due and not needs_room { @sensors[index].take_reading(@next_instant()) }
-  if @sensors[index].broadcast(@next_instant()) is some(broadcast) { @spread(broadcast) }
-
-  // The reading waits until there's room, or the sensor can send no more. A sensor in a route check
-  // offers no packet even now, since its queue may hold the one that began the check.
   if needs_room {
-    while @sensors[index].queue.is_full() and @sensors[index].next_packet(@now) is some(packet) {
-      invariant @now >= @sensors[index].wait_end()
-        or @sensors[index].is_checking(old @sensors[index], @now)
-        or (last Network.exchange returned some(reply) and not reply.is_accepted)
-      decreases @sensors[index].battery.left
-
-      @make_try(index, packet)
-    }
-
-    @sensors[index].take_reading(@next_instant())
+    @send_broadcast(index)
+    @send_packets(index, until: :has_room)
   }
 
+  if is_reading_due { @sensors[index].take_reading(@next_instant()) }
+  if not needs_room { @send_broadcast(index) }
+  @send_packets(index, until: :has_sent_all)
+}
+
+// Sends any beacon, question or answer that the sensor has in this minute.
+fn Network.send_broadcast(edit self, index: Int) {
+  claim @carries_on_from(old self)
+  claim @has_gained_no_charge(old self)
+
+  if @sensors[index].broadcast(@next_instant()) is some(broadcast) { @spread(broadcast) }
+}
+
+type Goal = has_room | has_sent_all
+
+// Makes tries until the goal is met, or the sensor offers no packet. One that's in a route check
+// offers none even to make room, since its queue may hold the packet that began the check.
+fn Network.send_packets(edit self, index: Int, until: Goal) {
+  proved require 0 <= index < @sensors.size
+  claim @carries_on_from(old self)
+  claim @has_gained_no_charge(old self)
+  claim Network.exchange.calls.size == Sensor.finish_try.calls.size
+
   // This ends soon, since each parcel has a limited number of tries, and none arrives meanwhile.
-  while @sensors[index].next_packet(@now) is some(packet) {
+  while (until is :has_sent_all or @sensors[index].queue.is_full())
+      and @sensors[index].next_packet(@now) is some(packet) {
+    // Only a refusal starts a wait here.
+    invariant @sensors[index].wait_end() <= max(@now, old @sensors[index].wait_end())
+      or (last Network.exchange returned some(reply) and not reply.is_accepted)
     decreases @sensors[index].battery.left
 
     @make_try(index, packet)
