@@ -46,7 +46,7 @@ pub fn entries(network: Network) -> List<Entry> {
       origin = sensor_id(index)
       if not is_scheduled(origin, network.layout.policy.reading_every, taken_at) { continue }
       reading = Reading { origin, taken_at }
-      prove network.has_taken(index, taken_at)
+      prove network.accounts_for_any_due(index, taken_at)
       listed.push(Entry { reading, fate: fate_of(network, undelivered, reading) })
     }
   }
@@ -103,7 +103,9 @@ fn fate_of(network: Network, undelivered: Map<Reading, Fate>, reading: Reading) 
 fn undelivered_fates(sensors: [Sensor]) -> Map<Reading, Fate> {
   claim every reading, fate in result { is_undelivered_fate_of(sensors, reading, fate) }
   claim every reading: Reading {
-    if any sensor in sensors { sensor.queue.accounts_for(reading, 0) } { result.has(reading) }
+    every since: Int {
+      if any sensor in sensors { sensor.queue.accounts_for(reading, since) } { result.has(reading) }
+    }
   }
 
   var fates = last_losses(sensors)

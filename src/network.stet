@@ -23,7 +23,7 @@ pub type Network {
 
   // No reading that has been due is missing from the whole forest, whatever the radio did.
   claim every index in 0..@sensors.size {
-    every taken_at in 0..@now { @has_taken(index, taken_at) }
+    every taken_at in 0..@now { @accounts_for_any_due(index, taken_at) }
   }
 
   // All the charge that a battery has gained is what was missing from it at its listed changes.
@@ -32,14 +32,15 @@ pub type Network {
       == @jobs.sum(job => job.charge_added(sensor.router.id, sensor.battery.capacity))
   }
 
-// The reading is at the station or in a queue, or is logged as lost at the time `since` or later.
+// The reading is at the station or in a queue, or is logged as lost in the minute `since` or later.
 pub spec fn Network.accounts_for(self, reading: Reading, since: Int) -> Bool {
   @station.arrivals.has(reading)
     or any sensor in @sensors { sensor.queue.accounts_for(reading, since) }
 }
 
-// No loss in `before` is forgotten, and each reading that was in a queue then has arrived, is still
-// in one, or was logged as lost no earlier. So no last copy goes without a loss of its own.
+// This is what each queue's `keeps_track_of` adds up to, since a reading that's handed on turns up
+// elsewhere. No loss in `before` is forgotten, and each reading that was in a queue then has
+// arrived, is still in one, or was logged as lost no earlier.
 spec fn Network.keeps_track_of(self, before: Network) -> Bool {
   every reading: Reading {
     every since: Int {
@@ -59,10 +60,10 @@ spec fn Network.carries_on_from(self, before: Network) -> Bool {
 }
 
 // If the sensor had a reading due at this time, it's accounted for.
-pub spec fn Network.has_taken(self, index: Int, taken_at: Minute) -> Bool {
+pub spec fn Network.accounts_for_any_due(self, index: Int, taken_at: Minute) -> Bool {
   if 0 <= index < @sensors.size
       and is_scheduled(sensor_id(index), @layout.policy.reading_every, taken_at) {
-    @accounts_for(Reading { origin: sensor_id(index), taken_at }, 0)
+    @accounts_for(Reading { origin: sensor_id(index), taken_at }, since: taken_at)
   }
 }
 
@@ -132,7 +133,7 @@ fn Network.run_minute(edit self) {
 
   if @station.broadcast(@now) is some(broadcast) { @spread(broadcast) }
   for index in 0..@sensors.size {
-    invariant every done in 0..index { @has_taken(done, @now) }
+    invariant every done in 0..index { @accounts_for_any_due(done, @now) }
 
     @run_turn(index)
   }
@@ -156,7 +157,7 @@ fn Network.send_crew(edit self, trip: Trip) {
 // A sensor takes any reading that's due, broadcasts, and sends its packets. If its queue is full,
 // the reading waits until it has broadcast and tried to make room.
 fn Network.run_turn(edit self, index: Int) {
-  claim @carries_on_from(old self) and @has_taken(index, @now)
+  claim @carries_on_from(old self) and @accounts_for_any_due(index, @now)
   claim @has_gained_no_charge(old self)
 
   // Only what a sensor offers goes on the air, and each try is paid for.
@@ -203,15 +204,23 @@ fn Network.run_turn(edit self, index: Int) {
     @send_packets(index, until: :has_room)
   }
 
-  if is_reading_due { @sensors[index].take_reading(@next_instant()) }
+  if is_reading_due { @take_reading(index) }
   if not needs_room { @send_broadcast(index) }
   @send_packets(index, until: :has_sent_all)
+}
+
+fn Network.take_reading(edit self, index: Int) {
+  claim @carries_on_from(old self) and @accounts_for_any_due(index, @now)
+  claim @has_gained_no_charge(old self)
+
+  @sensors[index].take_reading(@next_instant())
 }
 
 // Sends any beacon, question or answer that the sensor has in this minute.
 fn Network.send_broadcast(edit self, index: Int) {
   claim @carries_on_from(old self)
   claim @has_gained_no_charge(old self)
+  claim Network.spread.calls.size <= 1
 
   if @sensors[index].broadcast(@next_instant()) is some(broadcast) { @spread(broadcast) }
 }
@@ -225,6 +234,8 @@ fn Network.send_packets(edit self, index: Int, until: Goal) {
   claim @carries_on_from(old self)
   claim @has_gained_no_charge(old self)
   claim Network.exchange.calls.size == Sensor.finish_try.calls.size
+  claim @sensors[index].next_packet(@now) is none
+    or (until is :has_room and not @sensors[index].queue.is_full())
 
   // This ends soon, since each parcel has a limited number of tries, and none arrives meanwhile.
   while (until is :has_sent_all or @sensors[index].queue.is_full())
@@ -278,7 +289,7 @@ fn Network.exchange(edit self, packet: Packet) -> Reply? {
   claim every index, sensor in @sensors { sensor.battery.left <= old @sensors[index].battery.left }
   claim if result?.is_accepted == true {
     @station.arrivals.has(packet.parcel.reading)
-      or @sensors[sensor_index(packet.to)].queue.accounts_for(packet.parcel.reading, @now)
+      or @sensors[sensor_index(packet.to)].queue.accounts_for(packet.parcel.reading, since: @now)
   }
 
   if not @radio.carries(packet.from, packet.to) { return none }

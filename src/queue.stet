@@ -18,11 +18,7 @@ pub type Queue {
   pub readonly misses: Size = 0,  // The first parcel's unanswered tries in a row.
 }
   claim @parcels.size <= @capacity
-  claim every pub method except [pass_on_first] {
-    every reading: Reading {
-      if (old self).accounts_for(reading, 0) { @accounts_for(reading, 0) }
-    }
-  }
+  claim every pub method except [pass_on_first] { @keeps_track_of(old self, handed_on: none) }
 
 pub fn Queue.new(capacity: Count) -> Queue { Queue { capacity } }
 
@@ -30,20 +26,25 @@ pub spec fn Queue.holds(self, reading: Reading) -> Bool {
   any parcel in @parcels { parcel.reading == reading }
 }
 
-// The reading is either here, or logged as lost at the time `since` or later.
+// The reading is either here, or logged as lost in the minute `since` or later.
 pub spec fn Queue.accounts_for(self, reading: Reading, since: Int) -> Bool {
   @holds(reading) or any loss in @losses { loss.reading == reading and loss.at.minute >= since }
 }
 
-// No loss in `before` has left the log, and what it held is still here or was lost just now.
-pub spec fn Queue.keeps_track_of(self, before: Queue, now: Instant) -> Bool {
-  every reading: Reading {
-    every since: Int {
-      if since <= now.minute and before.accounts_for(reading, since) {
-        @accounts_for(reading, since)
-      }
+// This is the rule that no reading vanishes. The log only grows, and each reading that `before`
+// held is still here or has a new loss of its own, unless it's the one that was handed on.
+pub spec fn Queue.keeps_track_of(self, before: Queue, handed_on: Reading?) -> Bool {
+  before.losses.is_prefix_of(@losses) and every reading: Reading {
+    if before.holds(reading) and handed_on != reading {
+      @holds(reading)
+        or any at in before.losses.size..@losses.size { @losses[at].reading == reading }
     }
   }
+}
+
+// Any loss since `before` was logged at this time.
+pub spec fn Queue.has_dated_losses(self, before: Queue, now: Instant) -> Bool {
+  every at in before.losses.size..@losses.size { @losses[at].at == now }
 }
 
 pub fn Queue.is_full(self) -> Bool { @parcels.size == @capacity }
@@ -73,9 +74,7 @@ pub fn Queue.log_loss(edit self, reading: Reading, cause: Cause, now: Instant) {
 pub fn Queue.pass_on_first(edit self) {
   require not @parcels.is_empty()
   claim @parcels.items() == (old @parcels).items()[1..] and @misses == 0
-  claim every reading: Reading {
-    if (old self).holds(reading) and reading != old @parcels[0].reading { @holds(reading) }
-  }
+  claim @keeps_track_of(old self, handed_on: old @parcels[0].reading)
 
   @remove_first()
 }
@@ -90,7 +89,7 @@ fn Queue.remove_first(edit self) -> ignorable Parcel {
 // Counts an unanswered try, and gives the first parcel up if that was its last.
 pub fn Queue.record_miss(edit self, max_tries: Count, now: Instant) {
   require not @parcels.is_empty()
-  claim @keeps_track_of(old self, now)
+  claim @has_dated_losses(old self, now)
   claim if old @misses + 1 < max_tries {
     @misses == old @misses + 1 and @losses == old @losses
   } else {
@@ -109,9 +108,8 @@ pub fn Queue.record_miss(edit self, max_tries: Count, now: Instant) {
 pub fn Queue.record_refusal(edit self) { @misses = 0 }
 
 pub fn Queue.lose_all(edit self, cause: Cause, now: Instant) {
-  claim @keeps_track_of(old self, now)
+  claim @has_dated_losses(old self, now)
   claim @losses.size == old @losses.size + old @parcels.size
-  claim every at, loss in old @losses { @losses[at] == loss }
 
   @losses.append(@parcels.map(parcel => Loss { reading: parcel.reading, at: now, cause }))
   @parcels.clear()

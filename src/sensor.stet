@@ -45,22 +45,17 @@ pub type Sensor {
   claim @router.has_noted_edition()
   claim every pub method { @router.keeps_margin(old @router) }
 
-  // No reading vanishes. `finish_try` has its own claim, since it can hand one on.
-  claim every pub method except [finish_try] {
-    every reading: Reading {
-      if (old @queue).accounts_for(reading, 0) { @queue.accounts_for(reading, 0) }
-    }
-  }
+  // No reading vanishes. `finish_try` claims the same, and names the one that it hands on.
+  claim every pub method except [finish_try] { @queue.keeps_track_of(old @queue, handed_on: none) }
 
   // Until a try passes it on, the oldest reading stays first.
   claim every pub method except [finish_try] { @keeps_first(old self) }
 
-  // The log of losses only grows, and the reason that each new one states is true.
+  // The reason that each new loss states is true.
   claim every pub method {
-    (old @queue.losses).is_prefix_of(@queue.losses)
-      and every at in old @queue.losses.size..@queue.losses.size {
-        @bears_out(@queue.losses[at], old self)
-      }
+    every at in old @queue.losses.size..@queue.losses.size {
+      @bears_out(@queue.losses[at], old self)
+    }
   }
 
   // Only a try counts against a reading's tries.
@@ -157,7 +152,7 @@ pub fn Sensor.route(self) -> Route? {
 // Returns what the sensor broadcasts in this minute. One broadcast can be a beacon, a question and
 // an answer all at once.
 pub fn Sensor.broadcast(edit self, now: Instant) -> Broadcast? {
-  claim @queue.keeps_track_of(old @queue, now)
+  claim @queue.has_dated_losses(old @queue, now)
   claim if result is some(sent) {
     @has_paid(old self, if sent.beacon is none { :route_check } else { :beacon }, now.minute)
   } else {
@@ -249,8 +244,8 @@ pub fn Sensor.hear(edit self, broadcast: Broadcast, now: Minute) {
 }
 
 pub fn Sensor.take_reading(edit self, now: Instant) {
-  claim @queue.accounts_for(Reading { origin: @router.id, taken_at: now.minute }, now.minute)
-  claim @queue.keeps_track_of(old @queue, now)
+  claim @queue.accounts_for(Reading { origin: @router.id, taken_at: now.minute }, since: now.minute)
+  claim @queue.has_dated_losses(old @queue, now)
   claim identical(@router, old @router)
 
   // With charge and room, the reading joins the end of the queue.
@@ -331,14 +326,11 @@ pub fn Sensor.finish_try(edit self, reply: Reply?, now: Instant) {
   }
 
   // Only the reading that the parent accepted may go without a trace.
-  claim every reading: Reading {
-    every since: Int {
-      if since <= now.minute and (old @queue).accounts_for(reading, since) {
-        @queue.accounts_for(reading, since)
-          or (reply?.is_accepted == true and reading == (old @queue).parcels[0].reading)
-      }
-    }
-  }
+  claim @queue.keeps_track_of(
+    old @queue,
+    handed_on: if reply?.is_accepted == true { old @queue.parcels[0].reading } else { none },
+  )
+  claim @queue.has_dated_losses(old @queue, now)
 
   parent = @router.parent else panic("a packet is only sent to a parent")
   @router.record_try(parent, reply is not none, now.minute)
@@ -368,8 +360,11 @@ pub fn Sensor.receive(edit self, packet: Packet, now: Instant) -> Reply? {
 
   // A sender gives up its copy once it's accepted, so this sensor has to have one to go on with,
   // or lose that just now, with its battery.
-  claim if result?.is_accepted == true { @queue.accounts_for(packet.parcel.reading, now.minute) }
-  claim @queue.keeps_track_of(old @queue, now)
+  claim if result?.is_accepted == true {
+    @queue.accounts_for(packet.parcel.reading, since: now.minute)
+  }
+
+  claim @queue.has_dated_losses(old @queue, now)
 
   // A sender's repeat of what's still here isn't queued twice, whoever else has sent in between.
   claim if old @last_accepted.get(packet.from) == packet.parcel
