@@ -155,6 +155,7 @@ fn last_losses(sensors: [Sensor]) -> Map<Reading, Fate> {
   claim every sensor in sensors { covers(result, sensor.queue.losses) }
 
   var fates = Map<Reading, Fate>()
+  fates.reserve(sensors.sum(sensor => sensor.queue.losses.size + sensor.queue.parcels.size))
   for at, sensor in sensors {
     invariant are_logged(sensors, fates)
     invariant every done in sensors[..at] { covers(fates, done.queue.losses) }

@@ -31,5 +31,8 @@ pub data Reply { route: Route?, is_accepted: Bool }
 // Says whether it's time for something that a node does every `period` minutes. Nodes take turns,
 // so that their traffic is spread out.
 pub fn is_scheduled(id: NodeId, period: Count, now: Minute) -> Bool {
-  now % period == Int(id) % period
+  claim if Int(id) >= 0 { result == (now % period == Int(id) % period) }
+
+  // This runs three times for each sensor in each minute, so it divides only once.
+  (now - Int(id)) % period == 0
 }

@@ -288,8 +288,14 @@ pub fn Router.route(self) -> Route? {
   }
 
   parent = try @parent
-  onward = try @neighbors.get(parent)?.route
-  Route { cost: try @parent_cost(), hops: onward.hops + 1, parent, edition: onward.edition }
+  neighbor = try @neighbors.get(parent)
+  onward = try neighbor.route
+  Route {
+    cost: try @cost_through(neighbor),
+    hops: onward.hops + 1,
+    parent,
+    edition: onward.edition,
+  }
 }
 
 // Returns the cost of the link to a neighbor alone, or none if it's down.
