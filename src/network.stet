@@ -234,6 +234,12 @@ fn Network.send_packets(edit self, index: Int, until: Goal) {
   claim @carries_on_from(old self)
   claim @has_gained_no_charge(old self)
   claim Network.exchange.calls.size == Sensor.finish_try.calls.size
+  claim before Network.exchange(_, sent) {
+    last Sensor.next_packet returned some(offered) and offered == sent
+  }
+
+  // It stops at its goal, and no sooner.
+  claim before Sensor.next_packet(sensor, _) { until is :has_sent_all or sensor.queue.is_full() }
   claim @sensors[index].next_packet(@now) is none
     or (until is :has_room and not @sensors[index].queue.is_full())
 
