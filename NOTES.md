@@ -20,14 +20,14 @@
 ## Other rules that a user would notice
 
 ### Time and charge
-- A data try, a reply, a beacon and a route check's question or answer each take one unit of charge. Listening and measuring are free, and the station never runs down.
-- Time moves in minutes from day 1 00:00. In each, the station and then the sensors take turns in the layout's order, so transmissions never collide. A sensor makes as many tries as it needs in its turn.
+- Listening and measuring are free, and the station never runs down.
+- A run begins on day 1 at 00:00. Transmissions never collide, and a sensor makes as many tries as it needs in its turn.
 - The nth sensor first reads and beacons n minutes in, wrapped to the period, so that traffic is spread out.
 
 ### Links
 - A link is unusable until it has worked in both directions. An idle link's recovery takes a day or two to show.
 - A link is weak once it has seemed to take more than four tries at 20 answers in a row. A small change in it then takes days to show, and about a week if the link was busy and is now idle. It goes back to its last 64 tries when those look good, or are too far from its cost to be chance.
-- A link goes down after a run of misses that's ten times its learned cost, from 20 to 200. A poor link's run is longer than one reading's 30 tries, so when one is cut, up to six readings are lost before it counts as down.
+- A poor link takes more misses to go down than one reading's 30 tries, so when one is cut, up to six readings are lost before it counts as down.
 - A beacon counts as a try when the next one is sent. If the link's latest data try in between went unanswered, an echo doesn't end that run of misses. So, short of a restart, a link that was found dead only comes back by a beacon that's sent afterward.
 - With default settings, twelve sensors that hear each other at 90%, behind one link that's 20% in both directions, take at most 300,000 transmissions in 30 days. They deliver 95% of their readings on average over seeds, though one seed can give 92%. That doesn't apply with more frequent readings, more sensors or a lopsided link.
 - With default settings, a 20% link that clears to 100% is taken within two days if it then saves well over the margin, as it does against a route of 3.8 tries. One that saves little more than the margin, as against 2.6 tries, can take four days.
@@ -56,7 +56,7 @@
 - The parent that a sensor had when it drained stops working at the restart. That switch is listed as "the sensor restarted", in the layout's order among the other switches of its minute.
 
 ### The layout and the report
-- A reading counts toward the season that it was due in. A season that begins after the last day is ignored, and the time before the first one is called "start".
+- A season that begins after the last day is ignored.
 - A `set`, `sensor` or `station` line is refused even below a season that begins after the last day. The message names the first season that begins after day 1, and comes before any other mistake in that line's words.
 - A `visit` or `round` dated after the last day is checked like any other, so two rounds on such a day are a mistake. It's then ignored.
 - Whole numbers in a layout go up to a billion, except `days`, and the margin and surcharge up to a million. Only a charge is refused for a leading zero, even after a sign. So `sensor a 500 100` is a capacity and a charge.

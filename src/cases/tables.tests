@@ -2,6 +2,15 @@
 import server/scenarios
 import /src/main { lossy, report_of, summary_of }
 
+const readme: Str = embed "../../README.md"
+const windfall: Str = embed "../../examples/windfall.txt"
+
+test "the example in README.md runs as shown" with scenarios {
+  unindented = readme.replace("\n    ", "\n")
+  expect unindented.contains(windfall)
+  expect report_of(windfall).starts_with("3 sensors") and unindented.contains(report_of(windfall))
+}
+
 test "the tables show a low battery and a learned route, and no season after the last day"
     with scenarios {
   layout = """
