@@ -90,10 +90,8 @@ pub fn readings<E>(entries: [Entry], layout: Layout, print: fn(Str) fails E) {
   print("\nReadings\n")
   if entries.is_empty() { print("(none)\n") }
   for entry in entries {
-    reading = entry.reading
-    print(
-      "{clock(reading.taken_at)}  {layout.name(reading.origin)}: {describe_fate(entry.fate, layout)}\n"
-    )
+    name = layout.name(entry.reading.origin)
+    print("{clock(entry.reading.taken_at)}  {name}: {describe_fate(entry.fate, layout)}\n")
   }
 }
 
